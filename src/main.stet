@@ -1,29 +1,73 @@
-// plain-roads [EXPORT]
+// plain-roads [EXPORT] [--out FILE]
 import cli
 import io
 import system
 import ./export
+import ./output
+import ./roads
 
-// Checks a street export.
-data Options { export: cli.File? }
+// Converts a street map with turn restrictions into a plain graph of points and one-way links.
+data Options {
+  export: cli.File?,  // the street export, in JSON (standard input if it's left out)
+  out: cli.File?,     // save the graph in FILE instead of printing it
+}
 
-Options is cli.Cli { export as "EXPORT" }
+Options is cli.Cli { export as "EXPORT", out as "-o --out FILE" }
+
+type Failure = bad_export(export.Mistakes) | unreadable(io.Error) | unwritten(io.Error) | same_file
 
 // Prints one line on standard error, with any control characters escaped.
 fn tell(message: Str) { Log.line("plain-roads: {system.unquoted_line(message)}") }
 
+fn would_overwrite_export(options: Options) -> Bool {
+  options.export is some(input)
+    and options.out is some(out)
+    and io.is_same_file(input.path(), out.path())
+}
+
+fn read_city(options: Options) -> export.City {
+  source = {
+    if would_overwrite_export(options) { fail Failure.same_file }
+    io.reader_or_stdin(options.export?.path()).read_all()
+  } catch io.Error(e) {
+    fail Failure.unreadable(e)
+  }
+
+  export.parse(source) catch mistakes { fail Failure.bad_export(mistakes) }
+}
+
+fn run(options: Options) {
+  city = read_city(options)
+  graph = roads.build(city.map)
+  io.save_or_print(options.out?.path(), add => output.write(city, graph, add)) catch e {
+    fail Failure.unwritten(e)
+  }
+}
+
+// Explains the failure, and returns its exit code.
+fn report(failure: Failure) -> u8 {
+  match failure {
+    :bad_export(mistakes) => {
+      for message in mistakes.messages { tell(message) }
+      1
+    }
+    :unreadable(e) => {
+      tell("{e}")
+      2
+    }
+    :same_file => {
+      tell("--out names the export itself")
+      2
+    }
+    :unwritten(e) => {
+      tell("couldn't write the graph: {e}")
+      3
+    }
+  }
+}
+
 fn main() -> u8 {
   options = cli.read<Options>("plain-roads") catch e { return cli.report(e) }
-  source = io.reader_or_stdin(options.export?.path()).read_all() catch e {
-    tell("{e}")
-    return 2
-  }
-
-  city = export.parse(source) catch mistakes {
-    for message in mistakes.messages { tell(message) }
-    return 1
-  }
-
-  tell(city.map.streets.size.with_noun("street", "streets"))
+  run(options) catch failure { return report(failure) }
   0
 }

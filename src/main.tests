@@ -1,24 +1,67 @@
 // These tests run the real main on a simulated machine.
-import server/scenarios { CommandResult, run_command }
+import server/scenarios { CommandResult, check_all_or_nothing, read_file, run_command }
 
-const town = `{"streets": [{"id": "a", "from": "A", "to": "B", "meters": 5}]}`
+const town = `{"streets": [{"id": "a", "from": "A", "to": "B", "meters": 5, "one_way": true}]}`
+
+const town_graph = `
+  {
+    "points": [
+      {"id":0,"junction":"A"},
+      {"id":1,"junction":"B"}
+    ],
+    "links": [
+      {"id":0,"from":0,"to":1,"meters":5,"streets":[{"street":"a","direction":"forward","from_meters":0,"to_meters":5}]}
+    ]
+  }
+
+  `
 
 fn with_tool(scene: fn()) {
-  scenarios.run(main, autostart: false, files: [("town.json", town)], scene)
+  files = [("town.json", town), ("graph.json", "the last good graph")]
+  scenarios.run(main, autostart: false, files: files.map(x => (x.0, x.1.bytes)), scene)
 }
 
 test "the export comes from a file or from standard input" with scenarios {
   with_tool(() => {
-    expect run_command("town.json") == CommandResult { stderr: "plain-roads: 1 street\n" }
+    expect run_command("town.json") == CommandResult { stdout: town_graph }
     expect run_command("", input: town) == run_command("town.json")
   })
 }
 
-test "a mistake in the export exits with 1, and a missing file with 2" with scenarios {
+test "--out saves the graph" with scenarios {
   with_tool(() => {
-    expect run_command("", input: `{}`)
+    expect run_command("town.json --out graph.json") == CommandResult {}
+    expect read_file("graph.json") == town_graph
+  })
+}
+
+test "a mistake in the export exits with 1, and leaves the old graph" with scenarios {
+  with_tool(() => {
+    expect run_command("--out graph.json", input: `{}`)
       == CommandResult { exit_code: 1, stderr: "plain-roads: \"streets\": is needed\n" }
+    expect read_file("graph.json") == "the last good graph"
+  })
+}
+
+test "a file that can't be read exits with 2, and one that can't be written with 3" with scenarios {
+  with_tool(() => {
     expect run_command("x")
       == CommandResult { exit_code: 2, stderr: "plain-roads: \"x\": no such file or folder\n" }
+    expect run_command("town.json --out x/graph.json") == CommandResult {
+      exit_code: 3,
+      stderr: "plain-roads: couldn't write the graph: \"x/graph.json\": no such file or folder\n",
+    }
   })
+}
+
+test "the graph never overwrites its export" with scenarios {
+  with_tool(() => {
+    expect run_command("town.json --out ./town.json")
+      == CommandResult { exit_code: 2, stderr: "plain-roads: --out names the export itself\n" }
+    expect read_file("town.json") == town
+  })
+}
+
+test "whatever fails, the saved graph is the old one or the new one" with scenarios {
+  with_tool(() => check_all_or_nothing("town.json --out graph.json"))
 }

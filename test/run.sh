@@ -19,8 +19,8 @@ expect_text() {
 }
 
 echo '{"streets": [{"id": "a", "from": "A", "to": "B", "meters": 5}]}' > town.json
-expect_exit 0 "$PROGRAM" town.json
-expect_text err '1 street'
+expect_exit 0 "$PROGRAM" town.json --out graph.json
+expect_text graph.json '"meters":5'
 
 expect_exit 2 "$PROGRAM" missing
 expect_text err 'no such file or folder'

@@ -1,0 +1,61 @@
+// The JSON that the command writes. Each record has a line to itself, so that the file can be
+// searched and compared, and so that a large one is never held in memory.
+import json { Json }
+import ./export { City }
+import ./roads { Link, Piece, Point, Roads }
+import ./streets { Direction, Meters }
+
+pub data PointRecord { id: Int, junction: Text }
+pub data LinkRecord { id: Int, from: Int, to: Int, meters: Int, streets: List<PieceRecord> }
+pub data PieceRecord { street: Text, direction: Direction, from_meters: Meters, to_meters: Meters }
+
+pub PointRecord is Json
+pub LinkRecord is Json
+
+pub fn write<E>(city: City, roads: Roads, add: fn([u8]) fails E) {
+  add("\{\n")
+  write_list("points", roads.points, (id, point) => point_record(city, id, point), add)
+  add(",\n")
+  write_list("links", roads.links, (id, link) => link_record(city, id, link), add)
+  add("\n}\n")
+}
+
+fn write_list<T, R: Json, E>(
+  name: Str,
+  items: [T],
+  record_of: fn(Int, T) -> R,
+  add: fn([u8]) fails E,
+) {
+  add("  \"{name}\": [")
+  for index, item in items {
+    add(if index == 0 { "\n    " } else { ",\n    " })
+    add(json.encode(record_of(index, item)))
+  }
+
+  add(if items.is_empty() { "]" } else { "\n  ]" })
+}
+
+fn point_record(city: City, id: Int, point: Point) -> PointRecord {
+  match point {
+    :junction(junction) => PointRecord { id, junction: city.map.junctions[junction].name }
+  }
+}
+
+fn link_record(city: City, id: Int, link: Link) -> LinkRecord {
+  LinkRecord {
+    id,
+    from: Int(link.from),
+    to: Int(link.to),
+    meters: link.meters(),
+    streets: link.pieces.map(piece => piece_record(city, piece)),
+  }
+}
+
+fn piece_record(city: City, piece: Piece) -> PieceRecord {
+  PieceRecord {
+    street: city.map.streets[piece.lane.street].name,
+    direction: piece.lane.direction,
+    from_meters: piece.start,
+    to_meters: piece.end,
+  }
+}
