@@ -1,0 +1,55 @@
+// Decides which turns are open to a car. A rule can span any number of streets, so that depends on
+// how the car came. But all that matters about its route is which rules it's partway through.
+import ./streets { Lane }
+
+pub type Kind =
+  | ban        // a car may not drive all of the lanes in a row
+  | mandatory  // a car that drives the first lane has to follow the rest
+
+// `restriction` is the rule's id in the export.
+pub data Rule { kind: Kind, lanes: List<Lane>, restriction: Text } where lanes.size >= 2
+
+// Says that a car's last `driven` lanes were the first ones of a rule, and not all of them.
+pub data Progress { rule: Size, driven: Size }
+
+pub type Rules { pub readonly list: List<Rule> = [], by_first_lane: Map<Lane, List<Size>> = Map() }
+
+pub fn Rules.new() -> Rules { Rules {} }
+
+pub fn Rules.add(edit self, take rule: Rule) {
+  @by_first_lane.get_or_insert(rule.lanes[0], []).push(@list.size)
+  @list.push(rule)
+}
+
+// Whether a rule stops a car that's partway through it from turning into a lane.
+pub fn Rules.closes(self, progress: Progress, lane: Lane) -> Bool {
+  rule = @list[progress.rule]
+  follows_rule = lane == rule.lanes[progress.driven]
+  match rule.kind {
+    :ban => follows_rule and progress.driven + 1 == rule.lanes.size
+    :mandatory => not follows_rule
+  }
+}
+
+// Returns the rules that a car is partway through once it has turned into a lane, or none if the
+// turn is closed. One rule is enough to close a turn, even if another makes it mandatory.
+//
+// The result is ordered by how long ago each rule began, and then by rule. So two cars that are
+// partway through the same rules have equal lists.
+pub fn Rules.turn(self, under_way: [Progress], lane: Lane) -> List<Progress>? {
+  if under_way.any(progress => @closes(progress, lane)) { return none }
+
+  var next = List<Progress>()
+  for progress in under_way {
+    lanes = @list[progress.rule].lanes
+    if lane == lanes[progress.driven] and progress.driven + 1 < lanes.size {
+      next.push(Progress { rule: progress.rule, driven: progress.driven + 1 })
+    }
+  }
+
+  if @by_first_lane.get(lane) is some(begun) {
+    for rule in begun { next.push(Progress { rule, driven: 1 }) }
+  }
+
+  next
+}
