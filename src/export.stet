@@ -1,17 +1,22 @@
 // The street export: its JSON format, and the checks that turn its names into a map.
 import json { Json }
-import ./streets { JunctionId, Meters, Street, StreetId, StreetMap }
+import ./streets { JunctionId, Lane, Meters, Street, StreetId, StreetMap }
+import ./turns { Rule, Rules }
 
 // A blank name is probably missing data, and would join streets that don't meet.
 pub type Name = Text where not it.is_blank(), "can't be blank"
 
-pub data Export { streets: List<StreetRecord> }
+pub data Export { streets: List<StreetRecord>, restrictions: List<RestrictionRecord> = [] }
 pub data StreetRecord { id: Name, from: Name, to: Name, meters: Meters, one_way: Bool = false }
+
+// `at` is the junction between the first two streets. It settles which way each street is driven.
+pub data RestrictionRecord { id: Name, kind: RestrictionKind, streets: List<Name>, at: Name }
+pub type RestrictionKind = ban | mandatory
 
 pub Export is Json
 
 // An export whose names have all been looked up.
-pub data City { map: StreetMap = StreetMap {} }
+pub data City { map: StreetMap = StreetMap {}, rules: Rules = Rules() }
 
 // Every mistake that was found, so that they can all be mended at once.
 pub data Mistakes { messages: List<Text> }
@@ -25,6 +30,12 @@ pub fn parse(source: [u8]) -> City {
 pub fn resolve(export: Export) -> City {
   var resolver = Resolver {}
   resolver.add_each("street", export.streets, it => it.id, (edit r, it) => r.add_street(it))
+  resolver.add_each(
+    "restriction",
+    export.restrictions,
+    it => it.id,
+    (edit r, it) => r.add_restriction(it),
+  )
   if not resolver.mistakes.is_empty() { fail Mistakes { messages: resolver.mistakes } }
   take resolver.city
 }
@@ -79,4 +90,50 @@ fn Resolver.add_junction(edit self, name: Str) -> JunctionId {
   @junction_ids[name] = id
   @city.map.junctions.push(streets.Junction { name })
   id
+}
+
+fn Resolver.add_restriction(edit self, record: RestrictionRecord) {
+  if record.streets.size < 2 { fail Mistake { reason: "it needs at least two streets" } }
+
+  first_turn = @junction_named(record.at)
+  var lanes: List<Lane> = [@lane_at(first_turn, record.streets[0], is_arriving: true)]
+  var junction = first_turn
+  for name in record.streets[1..] {
+    lane = @lane_at(junction, name, is_arriving: false)
+    lanes.push(lane)
+    junction = @city.map.end_of(lane)
+  }
+
+  kind: turns.Kind = match record.kind {
+    :ban => :ban
+    :mandatory => :mandatory
+  }
+
+  @city.rules.add(Rule { kind, lanes, restriction: record.id })
+}
+
+// The lane of a street that arrives at a junction, or that leaves it. It may go the wrong way down
+// a one-way street, since real maps ban such turns too.
+fn Resolver.lane_at(self, junction: JunctionId, name: Str, is_arriving: Bool) -> Lane {
+  id = @street_named(name)
+  street = @city.map.streets[id]
+  if street.from == street.to and not street.is_one_way {
+    fail Mistake {
+      reason: "{json.quote(name)} is a two-way loop, so split it to say which way is meant",
+    }
+  }
+
+  (near, far) = if is_arriving { (street.to, street.from) } else { (street.from, street.to) }
+  if near == junction { return Lane { street: id, direction: :forward } }
+  if far == junction { return Lane { street: id, direction: :backward } }
+  junction_name = @city.map.junctions[junction].name
+  fail Mistake { reason: "{json.quote(name)} has no end at {json.quote(junction_name)}" }
+}
+
+fn Resolver.junction_named(self, name: Str) -> JunctionId {
+  @junction_ids.get(name) else fail Mistake { reason: "there's no junction {json.quote(name)}" }
+}
+
+fn Resolver.street_named(self, name: Str) -> StreetId {
+  @street_ids.get(name) else fail Mistake { reason: "there's no street {json.quote(name)}" }
 }

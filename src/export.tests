@@ -1,3 +1,5 @@
+import ./sketch { city_of, restriction }
+
 fn mistakes_in(source: Str) -> List<Text> {
   _ = parse(source) catch mistakes { return mistakes.messages }
   []
@@ -29,4 +31,33 @@ test "a street needs a name for each end, and a length in whole meters" {
 test "a street's id is used once" {
   street = `{"id": "a", "from": "A", "to": "B", "meters": 5}`
   expect mistakes_in("\{\"streets\": [{street}, {street}]}") == [`street "a": it's listed twice`]
+}
+
+test "`at` says which way a restriction's streets are driven" {
+  city =
+    city_of("A-B B-A", [restriction("r", :ban, "AB BA", "A"), restriction("s", :ban, "AB AB", "B")])
+  expect city.rules.list.map(rule => rule.lanes.map(lane => lane.direction.name).join(" "))
+    == ["backward backward", "forward backward"]
+}
+
+test "every restriction that doesn't fit the streets is reported" {
+  expect city_of("A-B B-C C-D D-D", [
+    restriction("short", :ban, "AB", "B"),
+    restriction("street", :ban, "AB XY", "B"),
+    restriction("junction", :ban, "AB BC", "X"),
+    restriction("first", :ban, "AB CD", "C"),
+    restriction("gap", :mandatory, "AB BC AB", "B"),
+    restriction("loop", :ban, "CD DD", "D"),
+    restriction("loop", :ban, "AB BC", "B"),
+  ]) fails Mistakes {
+    messages: [
+      `restriction "short": it needs at least two streets`,
+      `restriction "street": there's no street "XY"`,
+      `restriction "junction": there's no junction "X"`,
+      `restriction "first": "AB" has no end at "C"`,
+      `restriction "gap": "AB" has no end at "C"`,
+      `restriction "loop": "DD" is a two-way loop, so split it to say which way is meant`,
+      `restriction "loop": it's listed twice`,
+    ],
+  }
 }

@@ -2,6 +2,7 @@
 import cli
 import io
 import system
+import ./copies
 import ./export
 import ./output
 import ./roads
@@ -38,7 +39,7 @@ fn read_city(options: Options) -> export.City {
 
 fn run(options: Options) {
   city = read_city(options)
-  graph = roads.build(city.map)
+  graph = roads.build(city.map, copies.explore(city))
   io.save_or_print(options.out?.path(), add => output.write(city, graph, add)) catch e {
     fail Failure.unwritten(e)
   }

@@ -1,4 +1,5 @@
 // The plain graph, which has only points and one-way links.
+import ./copies { CopyId, Layout }
 import ./streets { JunctionId, Lane, Meters, StreetMap }
 
 pub data Roads { points: List<Point> = [], links: List<Link> = [] }
@@ -16,18 +17,21 @@ pub fn Piece.meters(self) -> Meters { max(@start, @end) - min(@start, @end) }
 
 pub fn Link.meters(self) -> Int { @pieces.sum(piece => Int(piece.meters())) }
 
-pub fn build(map: StreetMap) -> Roads {
+pub fn build(map: StreetMap, layout: Layout) -> Roads {
   var roads = Roads {}
-  for id: JunctionId, _ in map.junctions {
-    roads.points.push(:junction(id))
-    for lane in map.exits(id) {
-      to = PointId(Int(map.end_of(lane)))
-      roads.links.push(Link { from: PointId(Int(id)), to, pieces: [whole(map, lane)] })
+  for id: CopyId, junction in layout.copies {
+    roads.points.push(:junction(junction.approach.junction))
+    for exit in junction.exits {
+      pieces: List<Piece> = [whole(map, exit.lane)]
+      roads.links.push(Link { from: point_of(id), to: point_of(exit.to), pieces })
     }
   }
 
   roads
 }
+
+// The copies of junctions are the graph's first points.
+fn point_of(id: CopyId) -> PointId { PointId(Int(id)) }
 
 fn whole(map: StreetMap, lane: Lane) -> Piece {
   match lane.direction {

@@ -1,0 +1,41 @@
+// Copies each junction once for every approach that has its own set of rules. A car's copy then
+// says all that there is to know about where it may go.
+import ./export { City }
+import ./streets { JunctionId, Lane }
+import ./turns { Progress }
+
+// The first copies are the plain ones: copy n is junction n, for a car that no rule applies to.
+pub data Layout { copies: List<JunctionCopy> }
+pub type CopyId = index of Layout.copies
+
+// `exits` has the open turns, in the order of the junction's lanes.
+pub data JunctionCopy { approach: Approach, exits: List<Exit> }
+pub data Approach { junction: JunctionId, under_way: List<Progress> }
+pub data Exit { lane: Lane, to: CopyId }
+
+pub fn explore(city: City) -> Layout {
+  // An approach's position in this map is its copy's id.
+  var found = Map<Approach, List<Exit>>()
+  for junction: JunctionId, _ in city.map.junctions {
+    found[Approach { junction, under_way: [] }] = []
+  }
+
+  var done = 0
+  while done < found.size {
+    approach = copy found.key_at(done)
+    for lane in city.map.exits(approach.junction) {
+      under_way = city.rules.turn(approach.under_way, lane) else continue
+      to = found.position_or_insert(Approach { junction: city.map.end_of(lane), under_way }, [])
+      found.value_at(done).push(Exit { lane, to: CopyId(to) })
+    }
+
+    done += 1
+  }
+
+  var layout = Layout { copies: [] }
+  for (approach, exits) in take found.into_list() {
+    layout.copies.push(JunctionCopy { approach, exits })
+  }
+
+  layout
+}

@@ -1,0 +1,26 @@
+import ./sketch { city_of, restriction }
+
+// For each copy of a junction, the streets that a car may leave it by.
+fn exits_at(city: City, name: Str) -> List<Text> {
+  explore(city).copies
+    .filter(it => city.map.junctions[it.approach.junction].name == name)
+    .map(it => it.exits.map(exit => city.map.streets[exit.lane.street].name).join(" "))
+}
+
+test "a junction with no rules has one copy" {
+  expect exits_at(city_of("A-X B-X C>X"), "X") == ["AX BX"]
+}
+
+test "a restricted approach gets its own copy" {
+  streets = "A-X B-X C-X"
+  expect exits_at(city_of(streets, [restriction("r", :ban, "AX BX", "X")]), "X")
+    == ["AX BX CX", "AX CX"]
+  expect exits_at(city_of(streets, [restriction("r", :mandatory, "AX BX", "X")]), "X")
+    == ["AX BX CX", "BX"]
+}
+
+test "a ban on a U-turn across a divided road copies the junctions on both sides" {
+  city = city_of("A>B B>C D>E E>F B-E B-N E-S", [restriction("r", :ban, "AB BE EF", "B")])
+  expect exits_at(city, "B") == ["BC BE BN", "BC BE BN"]
+  expect exits_at(city, "E") == ["EF BE ES", "BE ES"]
+}

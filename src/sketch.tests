@@ -1,0 +1,23 @@
+// A short way to write small exports in tests.
+import ./export { City, Export, RestrictionKind, RestrictionRecord, StreetRecord }
+
+// Each word is a street of 100 meters: "A-B" is two-way, and "A>B" is one-way. Both are called AB.
+pub fn sketch(streets: Str) -> Export {
+  Export {
+    streets: streets.words().map(word => StreetRecord {
+      id: word[..1] + word[2..],
+      from: word[..1],
+      to: word[2..3],
+      meters: 100,
+      one_way: word[1] == '>',
+    }),
+  }
+}
+
+pub fn restriction(id: Str, kind: RestrictionKind, streets: Str, at: Str) -> RestrictionRecord {
+  RestrictionRecord { id, kind, streets: streets.words().map(word => copy word), at }
+}
+
+pub fn city_of(streets: Str, restrictions: [RestrictionRecord] = []) -> City {
+  export.resolve(Export { ..sketch(streets), restrictions: copy restrictions })
+}
