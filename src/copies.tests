@@ -24,3 +24,18 @@ test "a ban on a U-turn across a divided road copies the junctions on both sides
   expect exits_at(city, "B") == ["BC BE BN", "BC BE BN"]
   expect exits_at(city, "E") == ["EF BE ES", "BE ES"]
 }
+
+// The first copy in these is the plain one, which no car arrives at.
+test "a car can only turn around at a barrier" {
+  expect exits_at(city_of("A-X B-X C>X", barriers: "X"), "X") == ["AX BX", "AX", "BX", ""]
+}
+
+test "a car can't turn around at a bend, unless a restriction makes it" {
+  expect exits_at(city_of("A-X B-X"), "X") == ["AX BX", "BX", "AX"]
+  expect exits_at(city_of("A-X B-X", [restriction("r", :mandatory, "AX AX", "X")]), "X")
+    == ["AX BX", "AX", "AX"]
+}
+
+test "a car can turn around where a two-way street meets a one-way one" {
+  expect exits_at(city_of("A-X B>X"), "X") == ["AX"]
+}

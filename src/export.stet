@@ -2,11 +2,17 @@
 import json { Json }
 import ./streets { JunctionId, Lane, Meters, Street, StreetId, StreetMap }
 import ./turns { Rule, Rules }
+import ./u_turns
 
 // A blank name is probably missing data, and would join streets that don't meet.
 pub type Name = Text where not it.is_blank(), "can't be blank"
 
-pub data Export { streets: List<StreetRecord>, restrictions: List<RestrictionRecord> = [] }
+pub data Export {
+  streets: List<StreetRecord>,
+  barriers: List<Name> = [],  // junctions that no car can pass through
+  restrictions: List<RestrictionRecord> = [],
+}
+
 pub data StreetRecord { id: Name, from: Name, to: Name, meters: Meters, one_way: Bool = false }
 
 // `at` is the junction between the first two streets. It settles which way each street is driven.
@@ -30,6 +36,7 @@ pub fn parse(source: [u8]) -> City {
 pub fn resolve(export: Export) -> City {
   var resolver = Resolver {}
   resolver.add_each("street", export.streets, it => it.id, (edit r, it) => r.add_street(it))
+  resolver.add_each("barrier", export.barriers, it => it, (edit r, it) => r.add_barrier(it))
   resolver.add_each(
     "restriction",
     export.restrictions,
@@ -37,13 +44,17 @@ pub fn resolve(export: Export) -> City {
     (edit r, it) => r.add_restriction(it),
   )
   if not resolver.mistakes.is_empty() { fail Mistakes { messages: resolver.mistakes } }
-  take resolver.city
+
+  var city = take resolver.city
+  u_turns.add_rules(edit city.rules, city.map, resolver.barriers)
+  city
 }
 
 type Resolver {
   city: City = City {},
   junction_ids: Map<Text, JunctionId> = Map(),
   street_ids: Map<Text, StreetId> = Map(),
+  barriers: Set<JunctionId> = Set(),
   mistakes: List<Text> = [],
 }
 
@@ -91,6 +102,8 @@ fn Resolver.add_junction(edit self, name: Str) -> JunctionId {
   @city.map.junctions.push(streets.Junction { name })
   id
 }
+
+fn Resolver.add_barrier(edit self, name: Str) { @barriers.add(@junction_named(name)) }
 
 fn Resolver.add_restriction(edit self, record: RestrictionRecord) {
   if record.streets.size < 2 { fail Mistake { reason: "it needs at least two streets" } }

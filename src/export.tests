@@ -34,8 +34,10 @@ test "a street's id is used once" {
 }
 
 test "`at` says which way a restriction's streets are driven" {
-  city =
-    city_of("A-B B-A", [restriction("r", :ban, "AB BA", "A"), restriction("s", :ban, "AB AB", "B")])
+  city = city_of("A-B B-A A-C B-D", [
+    restriction("r", :ban, "AB BA", "A"),
+    restriction("s", :ban, "AB AB", "B"),
+  ])
   expect city.rules.list.map(rule => rule.lanes.map(lane => lane.direction.name).join(" "))
     == ["backward backward", "forward backward"]
 }
@@ -59,5 +61,11 @@ test "every restriction that doesn't fit the streets is reported" {
       `restriction "loop": "DD" is a two-way loop, so split it to say which way is meant`,
       `restriction "loop": it's listed twice`,
     ],
+  }
+}
+
+test "a barrier has to be at a junction" {
+  expect city_of("A-B", barriers: "X") fails Mistakes {
+    messages: [`barrier "X": there's no junction "X"`],
   }
 }

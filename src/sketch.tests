@@ -18,6 +18,10 @@ pub fn restriction(id: Str, kind: RestrictionKind, streets: Str, at: Str) -> Res
   RestrictionRecord { id, kind, streets: streets.words().map(word => copy word), at }
 }
 
-pub fn city_of(streets: Str, restrictions: [RestrictionRecord] = []) -> City {
-  export.resolve(Export { ..sketch(streets), restrictions: copy restrictions })
+pub fn city_of(streets: Str, restrictions: [RestrictionRecord] = [], barriers: Str = "") -> City {
+  export.resolve(Export {
+    ..sketch(streets),
+    barriers: barriers.words().map(word => copy word),
+    restrictions: copy restrictions,
+  })
 }

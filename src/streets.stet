@@ -17,6 +17,10 @@ pub data Street { name: Text, from: JunctionId, to: JunctionId, meters: Meters, 
 pub data Lane { street: StreetId, direction: Direction }
 pub type Direction = forward | backward
 
+pub fn Lane.reversed(self) -> Lane {
+  Lane { street: @street, direction: if @direction is :forward { :backward } else { :forward } }
+}
+
 pub fn StreetMap.add_street(edit self, take street: Street) {
   id = StreetId(@streets.size)
   @junctions[street.from].lanes.push(Lane { street: id, direction: :forward })
@@ -38,4 +42,9 @@ pub fn StreetMap.is_drivable(self, lane: Lane) -> Bool {
 // The lanes that lead out of a junction, before any turn rule is applied.
 pub fn StreetMap.exits(self, junction: JunctionId) -> List<Lane> {
   junction.lanes.filter(lane => @is_drivable(lane))
+}
+
+// The lanes that lead into a junction.
+pub fn StreetMap.entries(self, junction: JunctionId) -> List<Lane> {
+  junction.lanes.map(lane => lane.reversed()).filter(lane => @is_drivable(lane))
 }

@@ -5,9 +5,10 @@ import ./streets { Lane }
 pub type Kind =
   | ban        // a car may not drive all of the lanes in a row
   | mandatory  // a car that drives the first lane has to follow the rest
+  | barrier    // the same, where a barrier leaves only the way back
 
-// `restriction` is the rule's id in the export.
-pub data Rule { kind: Kind, lanes: List<Lane>, restriction: Text } where lanes.size >= 2
+// `restriction` is the rule's id in the export, if it has one.
+pub data Rule { kind: Kind, lanes: List<Lane>, restriction: Text? = none } where lanes.size >= 2
 
 // Says that a car's last `driven` lanes were the first ones of a rule, and not all of them.
 pub data Progress { rule: Size, driven: Size }
@@ -27,7 +28,7 @@ pub fn Rules.closes(self, progress: Progress, lane: Lane) -> Bool {
   follows_rule = lane == rule.lanes[progress.driven]
   match rule.kind {
     :ban => follows_rule and progress.driven + 1 == rule.lanes.size
-    :mandatory => not follows_rule
+    :mandatory | :barrier => not follows_rule
   }
 }
 

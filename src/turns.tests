@@ -7,9 +7,7 @@ fn lanes_of(letters: Str) -> List<Lane> {
 
 fn is_open(signs: [(Kind, Str)], route: Str) -> Bool {
   var rules = Rules()
-  for (kind, letters) in signs {
-    rules.add(Rule { kind, lanes: lanes_of(letters), restriction: letters })
-  }
+  for (kind, letters) in signs { rules.add(Rule { kind, lanes: lanes_of(letters) }) }
 
   var under_way = List<Progress>()
   for lane in lanes_of(route) { under_way = rules.turn(under_way, lane) else return false }
