@@ -5,7 +5,11 @@ import ./streets { JunctionId, Lane }
 import ./turns { Progress }
 
 // The first copies are the plain ones: copy n is junction n, for a car that no rule applies to.
-pub data Layout { copies: List<JunctionCopy> }
+pub data Layout {
+  copies: List<JunctionCopy> = [],
+  starts: Map<Lane, CopyId> = Map(),  // where a car gets to if it sets off from a pickup on a lane
+}
+
 pub type CopyId = index of Layout.copies
 
 // `exits` has the open turns, in the order of the junction's lanes.
@@ -32,9 +36,19 @@ pub fn explore(city: City) -> Layout {
     done += 1
   }
 
-  var layout = Layout { copies: [] }
+  var layout = Layout {}
   for (approach, exits) in take found.into_list() {
     layout.copies.push(JunctionCopy { approach, exits })
+  }
+
+  // A car that sets off has no past, so it's like one that enters the lane from a plain copy.
+  for pickup in city.pickups {
+    for lane in city.map.lanes_of(pickup.place.street) {
+      plain = layout.copies[CopyId(Int(city.map.end_of(lane.reversed())))]
+      exit =
+        plain.exits.first_where(it => it.lane == lane) else panic("a plain copy has every exit")
+      layout.starts[lane] = exit.to
+    }
   }
 
   layout

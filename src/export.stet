@@ -1,6 +1,6 @@
 // The street export: its JSON format, and the checks that turn its names into a map.
 import json { Json }
-import ./streets { JunctionId, Lane, Meters, Street, StreetId, StreetMap }
+import ./streets { JunctionId, Lane, Meters, Place, Street, StreetId, StreetMap }
 import ./turns { Rule, Rules }
 import ./u_turns
 
@@ -11,6 +11,7 @@ pub data Export {
   streets: List<StreetRecord>,
   barriers: List<Name> = [],  // junctions that no car can pass through
   restrictions: List<RestrictionRecord> = [],
+  pickups: List<PickupRecord> = [],
 }
 
 pub data StreetRecord { id: Name, from: Name, to: Name, meters: Meters, one_way: Bool = false }
@@ -19,10 +20,14 @@ pub data StreetRecord { id: Name, from: Name, to: Name, meters: Meters, one_way:
 pub data RestrictionRecord { id: Name, kind: RestrictionKind, streets: List<Name>, at: Name }
 pub type RestrictionKind = ban | mandatory
 
+// `meters` is how far the pickup is from its street's `from`.
+pub data PickupRecord { id: Name, street: Name, meters: Meters }
+
 pub Export is Json
 
 // An export whose names have all been looked up.
-pub data City { map: StreetMap = StreetMap {}, rules: Rules = Rules() }
+pub data City { map: StreetMap = StreetMap {}, rules: Rules = Rules(), pickups: List<Pickup> = [] }
+pub data Pickup { name: Text, place: Place }
 
 // Every mistake that was found, so that they can all be mended at once.
 pub data Mistakes { messages: List<Text> }
@@ -43,6 +48,7 @@ pub fn resolve(export: Export) -> City {
     it => it.id,
     (edit r, it) => r.add_restriction(it),
   )
+  resolver.add_each("pickup", export.pickups, it => it.id, (edit r, it) => r.add_pickup(it))
   if not resolver.mistakes.is_empty() { fail Mistakes { messages: resolver.mistakes } }
 
   var city = take resolver.city
@@ -141,6 +147,16 @@ fn Resolver.lane_at(self, junction: JunctionId, name: Str, is_arriving: Bool) ->
   if far == junction { return Lane { street: id, direction: :backward } }
   junction_name = @city.map.junctions[junction].name
   fail Mistake { reason: "{json.quote(name)} has no end at {json.quote(junction_name)}" }
+}
+
+fn Resolver.add_pickup(edit self, record: PickupRecord) {
+  street = @street_named(record.street)
+  length = @city.map.streets[street].meters
+  if record.meters > length {
+    fail Mistake { reason: "it's {record.meters} m along a street of {length} m" }
+  }
+
+  @city.pickups.push(Pickup { name: record.id, place: Place { street, meters: record.meters } })
 }
 
 fn Resolver.junction_named(self, name: Str) -> JunctionId {

@@ -69,3 +69,12 @@ test "a barrier has to be at a junction" {
     messages: [`barrier "X": there's no junction "X"`],
   }
 }
+
+test "a pickup has to be on a street" {
+  expect city_of("A-B", pickups: [("AB", 100), ("AB", 101), ("XY", 0)]) fails Mistakes {
+    messages: [
+      `pickup "AB101": it's 101 m along a street of 100 m`,
+      `pickup "XY0": there's no street "XY"`,
+    ],
+  }
+}

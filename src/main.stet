@@ -5,7 +5,7 @@ import system
 import ./copies
 import ./export
 import ./output
-import ./roads
+import ./paving
 
 // Converts a street map with turn restrictions into a plain graph of points and one-way links.
 data Options {
@@ -39,7 +39,7 @@ fn read_city(options: Options) -> export.City {
 
 fn run(options: Options) {
   city = read_city(options)
-  graph = roads.build(city.map, copies.explore(city))
+  graph = paving.pave(city, copies.explore(city))
   io.save_or_print(options.out?.path(), add => output.write(city, graph, add)) catch e {
     fail Failure.unwritten(e)
   }

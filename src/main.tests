@@ -11,7 +11,8 @@ const town_graph = `
     ],
     "links": [
       {"id":0,"from":0,"to":1,"meters":5,"streets":[{"street":"a","direction":"forward","from_meters":0,"to_meters":5}]}
-    ]
+    ],
+    "pickups": []
   }
 
   `

@@ -1,22 +1,33 @@
 // The JSON that the command writes. Each record has a line to itself, so that the file can be
 // searched and compared, and so that a large one is never held in memory.
 import json { Json }
-import ./export { City }
-import ./roads { Link, Piece, Point, Roads }
+import ./export { City, Pickup }
+import ./roads { Link, Piece, Point, Roads, Stop }
 import ./streets { Direction, Meters }
 
-pub data PointRecord { id: Int, junction: Text }
+// A point is either at a junction, or so many meters along a street.
+pub data PointRecord {
+  id: Int,
+  junction: Text? = none,
+  street: Text? = none,
+  meters: Meters? = none,
+}
+
 pub data LinkRecord { id: Int, from: Int, to: Int, meters: Int, streets: List<PieceRecord> }
 pub data PieceRecord { street: Text, direction: Direction, from_meters: Meters, to_meters: Meters }
+pub data StopRecord { id: Text, depart: Int, arrive: Int }
 
 pub PointRecord is Json
 pub LinkRecord is Json
+pub StopRecord is Json
 
 pub fn write<E>(city: City, roads: Roads, add: fn([u8]) fails E) {
   add("\{\n")
   write_list("points", roads.points, (id, point) => point_record(city, id, point), add)
   add(",\n")
   write_list("links", roads.links, (id, link) => link_record(city, id, link), add)
+  add(",\n")
+  write_list("pickups", roads.stops, (index, stop) => stop_record(city.pickups[index], stop), add)
   add("\n}\n")
 }
 
@@ -38,6 +49,11 @@ fn write_list<T, R: Json, E>(
 fn point_record(city: City, id: Int, point: Point) -> PointRecord {
   match point {
     :junction(junction) => PointRecord { id, junction: city.map.junctions[junction].name }
+    :on_street(place) => PointRecord {
+      id,
+      street: city.map.streets[place.street].name,
+      meters: place.meters,
+    }
   }
 }
 
@@ -58,4 +74,8 @@ fn piece_record(city: City, piece: Piece) -> PieceRecord {
     from_meters: piece.start,
     to_meters: piece.end,
   }
+}
+
+fn stop_record(pickup: Pickup, stop: Stop) -> StopRecord {
+  StopRecord { id: pickup.name, depart: Int(stop.depart), arrive: Int(stop.arrive) }
 }

@@ -1,5 +1,5 @@
 // A short way to write small exports in tests.
-import ./export { City, Export, RestrictionKind, RestrictionRecord, StreetRecord }
+import ./export { City, Export, PickupRecord, RestrictionKind, RestrictionRecord, StreetRecord }
 
 // Each word is a street of 100 meters: "A-B" is two-way, and "A>B" is one-way. Both are called AB.
 pub fn sketch(streets: Str) -> Export {
@@ -18,10 +18,20 @@ pub fn restriction(id: Str, kind: RestrictionKind, streets: Str, at: Str) -> Res
   RestrictionRecord { id, kind, streets: streets.words().map(word => copy word), at }
 }
 
-pub fn city_of(streets: Str, restrictions: [RestrictionRecord] = [], barriers: Str = "") -> City {
+pub fn city_of(
+  streets: Str,
+  restrictions: [RestrictionRecord] = [],
+  barriers: Str = "",
+  pickups: [(Str, u32)] = [],
+) -> City {
   export.resolve(Export {
     ..sketch(streets),
     barriers: barriers.words().map(word => copy word),
     restrictions: copy restrictions,
+    pickups: pickups.map(((street, meters)) => PickupRecord {
+      id: "{street}{meters}",
+      street,
+      meters,
+    }),
   })
 }

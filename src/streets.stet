@@ -17,6 +17,9 @@ pub data Street { name: Text, from: JunctionId, to: JunctionId, meters: Meters, 
 pub data Lane { street: StreetId, direction: Direction }
 pub type Direction = forward | backward
 
+// A position on a street, measured from its `from`.
+pub data Place { street: StreetId, meters: Meters }
+
 pub fn Lane.reversed(self) -> Lane {
   Lane { street: @street, direction: if @direction is :forward { :backward } else { :forward } }
 }
@@ -47,4 +50,9 @@ pub fn StreetMap.exits(self, junction: JunctionId) -> List<Lane> {
 // The lanes that lead into a junction.
 pub fn StreetMap.entries(self, junction: JunctionId) -> List<Lane> {
   junction.lanes.map(lane => lane.reversed()).filter(lane => @is_drivable(lane))
+}
+
+// The directions in which a street can be driven.
+pub fn StreetMap.lanes_of(self, street: StreetId) -> List<Lane> {
+  Direction.all.map(direction => Lane { street, direction }).filter(lane => @is_drivable(lane))
 }

@@ -1,0 +1,39 @@
+import graph
+import ./sketch { city_of, restriction }
+
+// What a route engine finds as the shortest way from one pickup to another.
+fn distance(city: City, from: Size, to: Size) -> Int? {
+  paved = pave(city, copies.explore(city))
+  edges = paved.links.map(link => (Int(link.from), Int(link.to)))
+  engine = graph.Network.from_edges(paved.points.size, edges) else panic("a link has no point")
+  costs = paved.links.map(link => u32(link.meters()))
+  path = try engine.shortest_path(Int(paved.stops[from].depart), Int(paved.stops[to].arrive), costs)
+  path.edges.sum(edge => Int(costs[edge]))
+}
+
+test "pickups on one street are as far apart as their places" {
+  two_way = city_of("A-B", pickups: [("AB", 70), ("AB", 20)])
+  expect distance(two_way, 0, 1) == 50 and distance(two_way, 1, 0) == 50
+
+  one_way = city_of("A>B B>A", pickups: [("AB", 70), ("AB", 20)])
+  expect distance(one_way, 0, 1) == 150 and distance(one_way, 1, 0) == 50
+}
+
+test "a ban binds a car that passes a pickup, but not one that sets off from it" {
+  city = city_of("A>B B>C C>D", [restriction("r", :ban, "AB BC CD", "B")], pickups: [
+    ("AB", 10),
+    ("BC", 20),
+    ("CD", 30),
+  ])
+  expect distance(city, 0, 1) == 110 and distance(city, 1, 2) == 110
+  expect distance(city, 0, 2) is none
+}
+
+test "a car can't turn around at a pickup to get past a ban" {
+  city = city_of("A>X X>B X-C", [restriction("r", :ban, "AX XB", "X")], pickups: [
+    ("AX", 100),
+    ("XB", 0),
+    ("XC", 1),
+  ])
+  expect distance(city, 0, 1) == 200
+}
