@@ -4,7 +4,6 @@ import ./export { City }
 import ./streets { JunctionId, Lane }
 import ./turns { Progress }
 
-// The first copies are the plain ones: copy n is junction n, for a car that no rule applies to.
 pub data Layout {
   copies: List<JunctionCopy> = [],
   starts: Map<Lane, CopyId> = Map(),  // where a car gets to if it sets off from a pickup on a lane
@@ -17,6 +16,7 @@ pub data JunctionCopy { approach: Approach, exits: List<Exit> }
 pub data Approach { junction: JunctionId, under_way: List<Progress> }
 pub data Exit { lane: Lane, to: CopyId }
 
+// The first copies are the plain ones: copy n is junction n, for a car that no rule applies to.
 pub fn explore(city: City) -> Layout {
   // An approach's position in this map is its copy's id.
   var found = Map<Approach, List<Exit>>()

@@ -2,10 +2,9 @@
 import cli
 import io
 import system
-import ./copies
+import ./conversion
 import ./export
 import ./output
-import ./paving
 
 // Converts a street map with turn restrictions into a plain graph of points and one-way links.
 data Options {
@@ -39,7 +38,7 @@ fn read_city(options: Options) -> export.City {
 
 fn run(options: Options) {
   city = read_city(options)
-  graph = paving.pave(city, copies.explore(city))
+  graph = conversion.convert(city)
   io.save_or_print(options.out?.path(), add => output.write(city, graph, add)) catch e {
     fail Failure.unwritten(e)
   }

@@ -1,0 +1,11 @@
+// The steps from a checked export to its graph.
+import ./copies
+import ./export { City }
+import ./merging
+import ./paving
+import ./roads { Roads }
+
+pub fn convert(city: City) -> Roads {
+  layout = merging.simplify(city.map, copies.explore(city))
+  paving.pave(city, layout)
+}
