@@ -1,4 +1,5 @@
 // The steps from a checked export to its graph.
+import ./collapse
 import ./copies
 import ./export { City }
 import ./merging
@@ -7,5 +8,5 @@ import ./roads { Roads }
 
 pub fn convert(city: City) -> Roads {
   layout = merging.simplify(city.map, copies.explore(city))
-  paving.pave(city, layout)
+  collapse.collapse(paving.pave(city, layout))
 }

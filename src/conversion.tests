@@ -123,3 +123,12 @@ test "a route from any point of the graph is legal" (seed: u64) {
     }
   }
 }
+
+test "a junction with one way in and one way out is left only on a ring" (seed: u64) {
+  document = document_for(random_export(seed))
+  for point in document.points.filter(point => point.junction is not none) {
+    ways_in = document.links.filter(link => link.to == point.id)
+    ways_out = document.links.filter(link => link.from == point.id)
+    if ways_in.size == 1 and ways_out.size == 1 { expect ways_in == ways_out }
+  }
+}

@@ -25,3 +25,11 @@ pub data Piece { lane: Lane, start: Meters, end: Meters }
 pub fn Piece.meters(self) -> Meters { max(@start, @end) - min(@start, @end) }
 
 pub fn Link.meters(self) -> Int { @pieces.sum(piece => Int(piece.meters())) }
+
+// Adds the link that comes next.
+pub fn Link.extend(edit self, next: Link) {
+  require next.from == @to
+
+  @pieces.extend(next.pieces)
+  @to = next.to
+}
