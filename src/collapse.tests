@@ -4,7 +4,7 @@ import ./sketch { city_of }
 
 // Each link that covers any road, as its streets and its length.
 fn links(city: City) -> List<Text> {
-  conversion.convert(city).links
+  conversion.convert(city).roads.links
     .filter(link => not link.pieces.is_empty())
     .map(link => {
       names = link.pieces.map(piece => city.map.streets[piece.lane.street].name)

@@ -1,12 +1,17 @@
 // The steps from a checked export to its graph.
 import ./collapse
+import ./contradictions { Contradiction }
 import ./copies
 import ./export { City }
 import ./merging
 import ./paving
 import ./roads { Roads }
 
-pub fn convert(city: City) -> Roads {
-  layout = merging.simplify(city.map, copies.explore(city))
-  collapse.collapse(paving.pave(city, layout))
+pub data Conversion { roads: Roads, contradictions: List<Contradiction> }
+
+pub fn convert(city: City) -> Conversion {
+  explored = copies.explore(city)
+  disputed = contradictions.find(city, explored)
+  layout = merging.simplify(city.map, explored)
+  Conversion { roads: collapse.collapse(paving.pave(city, layout)), contradictions: disputed }
 }

@@ -1,9 +1,9 @@
 // Compares the JSON that's written for random maps with the model in traffic_law.tests.
 import json { Json }
 import ./export { Export, PickupRecord }
-import ./output { LinkRecord, PieceRecord, PointRecord, StopRecord }
+import ./output { ContradictionRecord, LinkRecord, PieceRecord, PointRecord, StopRecord }
 import ./random_maps { longest_restriction, random_export }
-import ./traffic_law { Leg, legal_routes }
+import ./traffic_law { Leg, legal_routes, legal_turns, named_next }
 
 const most_legs = longest_restriction + 1
 
@@ -11,6 +11,7 @@ data Document is Json {
   points: List<PointRecord>,
   links: List<LinkRecord>,
   pickups: List<StopRecord>,
+  contradictions: List<ContradictionRecord>,
 }
 
 fn document_for(map: Export) -> Document {
@@ -131,4 +132,26 @@ test "a junction with one way in and one way out is left only on a ring" (seed: 
     ways_out = document.links.filter(link => link.from == point.id)
     if ways_in.size == 1 and ways_out.size == 1 { expect ways_in == ways_out }
   }
+}
+
+test "a turn is reported if it's required but illegal, with the restrictions that require it" (
+  seed: u64,
+) {
+  map = random_export(seed)
+  reports = document_for(map).contradictions
+  var disputed = Set<(Text, Text, Text)>()
+  for route in legal_routes(map, map.streets, longest_restriction - 1) {
+    last = route[route.size - 1]
+    for restriction in map.restrictions.filter(it => it.kind is :mandatory) {
+      for required in named_next(map, restriction, route) {
+        if legal_turns(map, route).has(required) { continue }
+        disputed.add((last.end(), last.street.id, required.street.id))
+        here = reports.filter(it => it.at == last.end() and it.from == last.street.id)
+        expect here.size == 1 and here[0].restrictions.has(restriction.id)
+      }
+    }
+  }
+
+  expect Set.of(reports.flat_map(it => it.closed.map(street => (it.at, it.from, street))))
+    == disputed
 }

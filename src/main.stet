@@ -38,10 +38,12 @@ fn read_city(options: Options) -> export.City {
 
 fn run(options: Options) {
   city = read_city(options)
-  graph = conversion.convert(city)
-  io.save_or_print(options.out?.path(), add => output.write(city, graph, add)) catch e {
+  converted = conversion.convert(city)
+  io.save_or_print(options.out?.path(), add => output.write(city, converted, add)) catch e {
     fail Failure.unwritten(e)
   }
+
+  for warning in output.warnings(city, converted) { tell(warning) }
 }
 
 // Explains the failure, and returns its exit code.

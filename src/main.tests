@@ -12,7 +12,8 @@ const town_graph = `
     "links": [
       {"id":0,"from":0,"to":1,"meters":5,"streets":[{"street":"a","direction":"forward","from_meters":0,"to_meters":5}]}
     ],
-    "pickups": []
+    "pickups": [],
+    "contradictions": []
   }
 
   `
@@ -65,4 +66,30 @@ test "the graph never overwrites its export" with scenarios {
 
 test "whatever fails, the saved graph is the old one or the new one" with scenarios {
   with_tool(() => check_all_or_nothing("town.json --out graph.json"))
+}
+
+test "contradictions are reported, and the graph is still written" with scenarios {
+  disputed = `
+    {
+      "streets": [
+        {"id": "a", "from": "A", "to": "X", "meters": 5, "one_way": true},
+        {"id": "b", "from": "X", "to": "B", "meters": 5, "one_way": true}
+      ],
+      "restrictions": [
+        {"id": "go", "kind": "mandatory", "streets": ["a", "b"], "at": "X"},
+        {"id": "stop", "kind": "ban", "streets": ["a", "b"], "at": "X"}
+      ]
+    }
+    `
+  with_tool(() => {
+    result = run_command("", input: disputed)
+    expect result.exit_code == 0 and not result.stdout.contains(`"street":"b"`)
+    expect result.stdout.contains(
+      `{"at":"X","from":"a","closed":["b"],"restrictions":["go","stop"],"barrier":false,"one_way":false}`
+    )
+    expect result.stderr
+      == `plain-roads: the turn at "X" from "a" into "b" is disputed and stays `
+        + `closed: restriction "go", restriction "stop"`
+        + "\n"
+  })
 }

@@ -1,8 +1,10 @@
 // The JSON that the command writes. Each record has a line to itself, so that the file can be
 // searched and compared, and so that a large one is never held in memory.
 import json { Json }
+import ./contradictions { Contradiction }
+import ./conversion { Conversion }
 import ./export { City, Pickup }
-import ./roads { Link, Piece, Point, Roads, Stop }
+import ./roads { Link, Piece, Point, Stop }
 import ./streets { Direction, Meters }
 
 // A point is either at a junction, or so many meters along a street.
@@ -17,17 +19,35 @@ pub data LinkRecord { id: Int, from: Int, to: Int, meters: Int, streets: List<Pi
 pub data PieceRecord { street: Text, direction: Direction, from_meters: Meters, to_meters: Meters }
 pub data StopRecord { id: Text, depart: Int, arrive: Int }
 
+pub data ContradictionRecord {
+  at: Text,
+  from: Text,
+  closed: List<Text>,
+  restrictions: List<Text>,
+  barrier: Bool,  // whether a barrier is one of the sides
+  one_way: Bool,  // whether a one-way street is
+}
+
 pub PointRecord is Json
 pub LinkRecord is Json
 pub StopRecord is Json
+pub ContradictionRecord is Json
 
-pub fn write<E>(city: City, roads: Roads, add: fn([u8]) fails E) {
+pub fn write<E>(city: City, conversion: Conversion, add: fn([u8]) fails E) {
+  roads = conversion.roads
   add("\{\n")
   write_list("points", roads.points, (id, point) => point_record(city, id, point), add)
   add(",\n")
   write_list("links", roads.links, (id, link) => link_record(city, id, link), add)
   add(",\n")
   write_list("pickups", roads.stops, (index, stop) => stop_record(city.pickups[index], stop), add)
+  add(",\n")
+  write_list(
+    "contradictions",
+    conversion.contradictions,
+    (_, it) => contradiction_record(city, it),
+    add,
+  )
   add("\n}\n")
 }
 
@@ -78,4 +98,32 @@ fn piece_record(city: City, piece: Piece) -> PieceRecord {
 
 fn stop_record(pickup: Pickup, stop: Stop) -> StopRecord {
   StopRecord { id: pickup.name, depart: Int(stop.depart), arrive: Int(stop.arrive) }
+}
+
+fn contradiction_record(city: City, contradiction: Contradiction) -> ContradictionRecord {
+  map = city.map
+  rules = contradiction.rules.keys().sorted().map(index => city.rules.list[index])
+  closed = contradiction.closed.keys().sorted_by(lane => Int(lane.street))
+  ContradictionRecord {
+    at: map.junctions[map.end_of(contradiction.from)].name,
+    from: map.streets[contradiction.from.street].name,
+    closed: closed.map(lane => map.streets[lane.street].name),
+    restrictions: rules.filter_map(rule => rule.restriction),
+    barrier: rules.any(rule => rule.kind is :barrier),
+    one_way: closed.any(lane => not map.is_drivable(lane)),
+  }
+}
+
+// What the person who ran the command should know about the result, a line at a time.
+pub fn warnings(city: City, conversion: Conversion) -> List<Text> {
+  conversion.contradictions.map(it => describe(contradiction_record(city, it)))
+}
+
+fn describe(record: ContradictionRecord) -> Text {
+  var sides = record.restrictions.map(name => "restriction {json.quote(name)}")
+  if record.barrier { sides.push("a barrier") }
+  if record.one_way { sides.push("a one-way street") }
+  closed = record.closed.map(name => json.quote(name)).join(" or ")
+  turn = "at {json.quote(record.at)} from {json.quote(record.from)} into {closed}"
+  "the turn {turn} is disputed and stays closed: {sides.join(", ")}"
 }

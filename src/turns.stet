@@ -32,6 +32,17 @@ pub fn Rules.closes(self, progress: Progress, lane: Lane) -> Bool {
   }
 }
 
+// Whether a restriction says that a car that's partway through it has to turn into a lane.
+pub fn Rules.requires(self, progress: Progress, lane: Lane) -> Bool {
+  rule = @list[progress.rule]
+  rule.kind is :mandatory and lane == rule.lanes[progress.driven]
+}
+
+// The lane that a car has just driven.
+pub fn Rules.last_lane(self, progress: Progress) -> Lane {
+  @list[progress.rule].lanes[progress.driven - 1]
+}
+
 // Returns the rules that a car is partway through once it has turned into a lane, or none if the
 // turn is closed. One rule is enough to close a turn, even if another makes it mandatory.
 //
