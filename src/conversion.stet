@@ -6,12 +6,15 @@ import ./export { City }
 import ./merging
 import ./paving
 import ./roads { Roads }
+import ./stranded { Stranded }
 
-pub data Conversion { roads: Roads, contradictions: List<Contradiction> }
+pub data Conversion { roads: Roads, stranded: List<Stranded>, contradictions: List<Contradiction> }
 
 pub fn convert(city: City) -> Conversion {
   explored = copies.explore(city)
   disputed = contradictions.find(city, explored)
   layout = merging.simplify(city.map, explored)
-  Conversion { roads: collapse.collapse(paving.pave(city, layout)), contradictions: disputed }
+  graph = collapse.collapse(paving.pave(city, layout))
+  cut_off = stranded.find(graph)
+  Conversion { roads: graph, stranded: cut_off, contradictions: disputed }
 }

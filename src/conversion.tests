@@ -1,7 +1,9 @@
 // Compares the JSON that's written for random maps with the model in traffic_law.tests.
 import json { Json }
 import ./export { Export, PickupRecord }
-import ./output { ContradictionRecord, LinkRecord, PieceRecord, PointRecord, StopRecord }
+import ./output {
+  ContradictionRecord, LinkRecord, PieceRecord, PointRecord, StopRecord, StrandedRecord,
+}
 import ./random_maps { longest_restriction, random_export }
 import ./traffic_law { Leg, legal_routes, legal_turns, named_next }
 
@@ -11,6 +13,7 @@ data Document is Json {
   points: List<PointRecord>,
   links: List<LinkRecord>,
   pickups: List<StopRecord>,
+  stranded: List<StrandedRecord>,
   contradictions: List<ContradictionRecord>,
 }
 
@@ -154,4 +157,39 @@ test "a turn is reported if it's required but illegal, with the restrictions tha
 
   expect Set.of(reports.flat_map(it => it.closed.map(street => (it.at, it.from, street))))
     == disputed
+}
+
+// The points that one or more links lead to from a point.
+fn Document.reached_from(self, start: Int) -> Set<Int> {
+  var reached = Set<Int>()
+  for _ in @points {
+    for link in @links {
+      if link.from == start or reached.has(link.from) { reached.add(link.to) }
+    }
+  }
+
+  reached
+}
+
+test "a car can drive between any two pickups that aren't stranded" (seed: u64) {
+  document = document_for(random_export(seed))
+  served = document.pickups.filter(stop => not document.stranded.any(it => it.pickup == stop.id))
+  for from in served {
+    reached = document.reached_from(from.depart)
+    expect served.all(to => reached.has(to.arrive))
+  }
+}
+
+test "no more pickups are stranded than the best circuit misses" (seed: u64) {
+  document = document_for(random_export(seed))
+  reached = document.points.map(point => document.reached_from(point.id))
+  for point in document.points.filter(point => reached[point.id].has(point.id)) {
+    passed = document.pickups.count(stop => document.links.any(link => {
+      link.to == stop.arrive
+        and reached[point.id].has(link.from)
+        and reached[link.from].has(point.id)
+    }))
+
+    expect document.stranded.size <= document.pickups.size - passed
+  }
 }

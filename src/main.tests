@@ -13,6 +13,7 @@ const town_graph = `
       {"id":0,"from":0,"to":1,"meters":5,"streets":[{"street":"a","direction":"forward","from_meters":0,"to_meters":5}]}
     ],
     "pickups": [],
+    "stranded": [],
     "contradictions": []
   }
 
@@ -91,5 +92,23 @@ test "contradictions are reported, and the graph is still written" with scenario
       == `plain-roads: the turn at "X" from "a" into "b" is disputed and stays `
         + `closed: restriction "go", restriction "stop"`
         + "\n"
+  })
+}
+
+test "stranded pickups are listed and counted" with scenarios {
+  gated = `
+    {
+      "streets": [
+        {"id": "a", "from": "A", "to": "X", "meters": 9},
+        {"id": "b", "from": "X", "to": "B", "meters": 5}
+      ],
+      "barriers": ["X"],
+      "pickups": [{"id": "p", "street": "a", "meters": 2}, {"id": "q", "street": "b", "meters": 3}]
+    }
+    `
+  with_tool(() => {
+    result = run_command("", input: gated)
+    expect result.exit_code == 0 and result.stderr == "plain-roads: 1 pickup of 2 left stranded\n"
+    expect result.stdout.contains(`{"pickup":"q","reason":"no_way_in_or_out"}`)
   })
 }

@@ -5,6 +5,7 @@ import ./contradictions { Contradiction }
 import ./conversion { Conversion }
 import ./export { City, Pickup }
 import ./roads { Link, Piece, Point, Stop }
+import ./stranded { Reason, Stranded }
 import ./streets { Direction, Meters }
 
 // A point is either at a junction, or so many meters along a street.
@@ -18,6 +19,7 @@ pub data PointRecord {
 pub data LinkRecord { id: Int, from: Int, to: Int, meters: Int, streets: List<PieceRecord> }
 pub data PieceRecord { street: Text, direction: Direction, from_meters: Meters, to_meters: Meters }
 pub data StopRecord { id: Text, depart: Int, arrive: Int }
+pub data StrandedRecord { pickup: Text, reason: Reason }
 
 pub data ContradictionRecord {
   at: Text,
@@ -31,6 +33,7 @@ pub data ContradictionRecord {
 pub PointRecord is Json
 pub LinkRecord is Json
 pub StopRecord is Json
+pub StrandedRecord is Json
 pub ContradictionRecord is Json
 
 pub fn write<E>(city: City, conversion: Conversion, add: fn([u8]) fails E) {
@@ -41,6 +44,8 @@ pub fn write<E>(city: City, conversion: Conversion, add: fn([u8]) fails E) {
   write_list("links", roads.links, (id, link) => link_record(city, id, link), add)
   add(",\n")
   write_list("pickups", roads.stops, (index, stop) => stop_record(city.pickups[index], stop), add)
+  add(",\n")
+  write_list("stranded", conversion.stranded, (_, it) => stranded_record(city, it), add)
   add(",\n")
   write_list(
     "contradictions",
@@ -100,6 +105,10 @@ fn stop_record(pickup: Pickup, stop: Stop) -> StopRecord {
   StopRecord { id: pickup.name, depart: Int(stop.depart), arrive: Int(stop.arrive) }
 }
 
+fn stranded_record(city: City, cut_off: Stranded) -> StrandedRecord {
+  StrandedRecord { pickup: city.pickups[cut_off.pickup].name, reason: cut_off.reason }
+}
+
 fn contradiction_record(city: City, contradiction: Contradiction) -> ContradictionRecord {
   map = city.map
   rules = contradiction.rules.keys().sorted().map(index => city.rules.list[index])
@@ -116,7 +125,13 @@ fn contradiction_record(city: City, contradiction: Contradiction) -> Contradicti
 
 // What the person who ran the command should know about the result, a line at a time.
 pub fn warnings(city: City, conversion: Conversion) -> List<Text> {
-  conversion.contradictions.map(it => describe(contradiction_record(city, it)))
+  var lines = conversion.contradictions.map(it => describe(contradiction_record(city, it)))
+  if not conversion.stranded.is_empty() {
+    count = conversion.stranded.size.with_noun("pickup", "pickups")
+    lines.push("{count} of {city.pickups.size} left stranded")
+  }
+
+  lines
 }
 
 fn describe(record: ContradictionRecord) -> Text {
