@@ -1,5 +1,5 @@
 // Replaces each uneventful stretch with one link. A junction is uneventful if it has just one way
-// in and one way out, so that a route has no choice to make there.
+// in and one way out, so that a route has no choice to make there, and if cars don't turn around.
 import ./roads { Link, PointId, Roads, Stop }
 
 // For each uneventful point, the index of the link that leaves it.
@@ -51,7 +51,20 @@ fn find_uneventful(graph: Roads) -> Onward {
     }
   }
 
+  for link in graph.links {
+    if onward[link.to] is some(index) and turns_around(link, graph.links[index]) {
+      onward[link.to] = none
+    }
+  }
+
   onward
+}
+
+// Collapsing a dead end would turn its street into a link from a point to itself.
+fn turns_around(link: Link, next: Link) -> Bool {
+  link.pieces.last() is some(arriving)
+    and next.pieces.first() is some(leaving)
+    and leaving.lane == arriving.lane.reversed()
 }
 
 // A ring with no way on or off is uneventful all the way around, but its link has to start

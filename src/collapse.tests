@@ -22,8 +22,8 @@ test "a two-way stretch becomes one link each way" {
     == ["NY NM XM 300", "XM NM NY 300"]
 }
 
-test "a dead end becomes a link that goes there and back" {
-  expect links(city_of("A>X X>B X-D")) == ["AX 100", "XB 100", "XD XD 200"]
+test "a dead end keeps its point" {
+  expect links(city_of("A>X X>B X-D")) == ["AX 100", "XB 100", "XD 100", "XD 100"]
 }
 
 test "a ring keeps one point" {

@@ -128,12 +128,19 @@ test "a route from any point of the graph is legal" (seed: u64) {
   }
 }
 
-test "a junction with one way in and one way out is left only on a ring" (seed: u64) {
+test "a junction with one way in and one way out is left only on a ring or to turn around" (
+  seed: u64,
+) {
   document = document_for(random_export(seed))
   for point in document.points.filter(point => point.junction is not none) {
     ways_in = document.links.filter(link => link.to == point.id)
     ways_out = document.links.filter(link => link.from == point.id)
-    if ways_in.size == 1 and ways_out.size == 1 { expect ways_in == ways_out }
+    if ways_in.size == 1 and ways_out.size == 1 {
+      (arriving, leaving) =
+        (ways_in[0].streets[ways_in[0].streets.size - 1], ways_out[0].streets[0])
+      turns_around = arriving.street == leaving.street and arriving.direction != leaving.direction
+      expect turns_around or ways_in == ways_out
+    }
   }
 }
 
