@@ -128,7 +128,7 @@ pub fn warnings(city: City, conversion: Conversion) -> List<Text> {
   var lines = conversion.contradictions.map(it => describe(contradiction_record(city, it)))
   if not conversion.stranded.is_empty() {
     count = conversion.stranded.size.with_noun("pickup", "pickups")
-    lines.push("{count} of {city.pickups.size} left stranded")
+    lines.push("{count} of {city.pickups.size.with_commas()} left stranded")
   }
 
   lines
