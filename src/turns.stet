@@ -1,5 +1,7 @@
 // Decides which turns are open to a car. A rule can span any number of streets, so that depends on
 // how the car came. But all that matters about its route is which rules it's partway through.
+part turns_proof
+
 import ./streets { Lane }
 
 pub type Kind =
@@ -11,15 +13,27 @@ pub type Kind =
 pub data Rule { kind: Kind, lanes: List<Lane>, restriction: Text? = none } where lanes.size >= 2
 
 // Says that a car's last `driven` lanes were the first ones of a rule, and not all of them.
-pub data Progress { rule: Size, driven: Size }
+pub data Progress { rule: Size, driven: Size } where driven >= 1
 
 pub type Rules { pub readonly list: List<Rule> = [], by_first_lane: Map<Lane, List<Size>> = Map() }
+  claim every lane, begun in @by_first_lane {
+    every rule in begun { rule < @list.size and @list[rule].lanes[0] == lane }
+  }
+  claim every index, rule in @list {
+    @by_first_lane.get(rule.lanes[0]) is some(begun) and begun.has(index)
+  }
 
 pub fn Rules.new() -> Rules { Rules {} }
 
 pub fn Rules.add(edit self, take rule: Rule) {
+  claim @list == old @list + [old rule]
+
   @by_first_lane.get_or_insert(rule.lanes[0], []).push(@list.size)
   @list.push(rule)
+}
+
+fn Rules.has(self, progress: Progress) -> Bool {
+  progress.rule < @list.size and progress.driven < @list[progress.rule].lanes.size
 }
 
 // Whether a rule stops a car that's partway through it from turning into a lane.
@@ -49,10 +63,21 @@ pub fn Rules.last_lane(self, progress: Progress) -> Lane {
 // The result is ordered by how long ago each rule began, and then by rule. So two cars that are
 // partway through the same rules have equal lists.
 pub fn Rules.turn(self, under_way: [Progress], lane: Lane) -> List<Progress>? {
+  require every progress in under_way { @has(progress) }
+
+  claim (result is none) == any progress in under_way { @is_closed_by(progress, lane) }
+  claim if result is some(after) {
+    every progress: Progress {
+      after.has(progress) == (@is_continued(progress, under_way, lane) or @is_begun(progress, lane))
+    }
+  }
+
   if under_way.any(progress => @closes(progress, lane)) { return none }
 
   var next = List<Progress>()
-  for progress in under_way {
+  for at, progress in under_way {
+    invariant every it: Progress { next.has(it) == @is_continued(it, under_way[..at], lane) }
+
     lanes = @list[progress.rule].lanes
     if lane == lanes[progress.driven] and progress.driven + 1 < lanes.size {
       next.push(Progress { rule: progress.rule, driven: progress.driven + 1 })
@@ -60,7 +85,14 @@ pub fn Rules.turn(self, under_way: [Progress], lane: Lane) -> List<Progress>? {
   }
 
   if @by_first_lane.get(lane) is some(begun) {
-    for rule in begun { next.push(Progress { rule, driven: 1 }) }
+    for at, rule in begun {
+      invariant every it: Progress {
+        next.has(it)
+          == (@is_continued(it, under_way, lane) or (it.driven == 1 and begun[..at].has(it.rule)))
+      }
+
+      next.push(Progress { rule, driven: 1 })
+    }
   }
 
   next

@@ -1,0 +1,133 @@
+// Says what the rules mean for a car's whole route, and proves that `Rules.turn` agrees.
+part of turns
+
+// Whether a route ends with the first `count` of these lanes.
+spec fn ends_with_first(route: [Lane], lanes: [Lane], count: Int) -> Bool {
+  0 <= count <= lanes.size and count <= route.size and route[route.size - count..] == lanes[..count]
+}
+
+// Whether a car that has driven a route breaks a rule by turning into a lane.
+spec fn breaks(rule: Rule, route: [Lane], lane: Lane) -> Bool {
+  match rule.kind {
+    :ban => ends_with_first(route + [lane], rule.lanes, rule.lanes.size)
+    :mandatory | :barrier => any driven in 1..rule.lanes.size {
+      ends_with_first(route, rule.lanes, driven) and lane != rule.lanes[driven]
+    }
+  }
+}
+
+// Whether `under_way` has just the rules that a route is partway through.
+spec fn Rules.sums_up(self, under_way: [Progress], route: [Lane]) -> Bool {
+  every progress: Progress { under_way.has(progress) == @is_partway(progress, route) }
+}
+
+spec fn Rules.is_partway(self, progress: Progress, route: [Lane]) -> Bool {
+  @has(progress) and ends_with_first(route, @list[progress.rule].lanes, progress.driven)
+}
+
+// A car that sets off is partway through no rule. From there, a turn is closed exactly if it breaks
+// a rule, however long the route has been.
+pub proof fn turns_follow_the_rules(
+  rules: Rules,
+  under_way: [Progress],
+  route: [Lane],
+  lane: Lane,
+) {
+  require rules.sums_up(under_way, route)
+
+  claim rules.sums_up([], [])
+  claim (rules.turn(under_way, lane) is none)
+    == any rule in rules.list { breaks(rule, route, lane) }
+  claim if rules.turn(under_way, lane) is some(next) { rules.sums_up(next, route + [lane]) }
+
+  prove every progress in under_way {
+    if rules.is_closed_by(progress, lane) { breaks(rules.list[progress.rule], route, lane) }
+  } by {
+    closing_is_needed(rules, progress, route, lane)
+  }
+
+  prove every index in 0..rules.list.size {
+    if breaks(rules.list[index], route, lane) {
+      any progress in under_way { rules.is_closed_by(progress, lane) }
+    }
+  } by {
+    breaking_is_caught(rules, under_way, index, route, lane)
+  }
+}
+
+// A driver is never sent through a banned turn, however they came to it, and even if another rule
+// makes that turn mandatory.
+pub proof fn a_banned_turn_stays_closed(
+  rules: Rules,
+  under_way: [Progress],
+  route: [Lane],
+  ban: Rule,
+) {
+  require rules.sums_up(under_way, route), rules.list.has(ban)
+  require ban.kind is :ban, ban.lanes.size == 2, route.last() == ban.lanes[0]
+
+  claim rules.turn(under_way, ban.lanes[1]) is none
+
+  prove breaks(ban, route, ban.lanes[1])
+
+  turns_follow_the_rules(rules, under_way, route, ban.lanes[1])
+}
+
+proof fn closing_is_needed(rules: Rules, progress: Progress, route: [Lane], lane: Lane) {
+  require rules.is_partway(progress, route)
+  claim if rules.is_closed_by(progress, lane) { breaks(rules.list[progress.rule], route, lane) }
+
+  one_more_lane(route, lane, rules.list[progress.rule].lanes, progress.driven + 1)
+}
+
+proof fn breaking_is_caught(
+  rules: Rules,
+  under_way: [Progress],
+  index: Size,
+  route: [Lane],
+  lane: Lane,
+) {
+  require rules.sums_up(under_way, route), index < rules.list.size
+  claim if breaks(rules.list[index], route, lane) {
+    any progress in under_way { rules.is_closed_by(progress, lane) }
+  }
+
+  spec lanes = rules.list[index].lanes
+  one_more_lane(route, lane, lanes, lanes.size)
+  prove every driven in 1..lanes.size {
+    if ends_with_first(route, lanes, driven) { under_way.has(Progress { rule: index, driven }) }
+  }
+
+  prove if ends_with_first(route, lanes, lanes.size - 1) {
+    under_way.has(Progress { rule: index, driven: lanes.size - 1 })
+  }
+}
+
+proof fn one_more_lane(route: [Lane], lane: Lane, lanes: [Lane], count: Int) {
+  require 1 <= count <= lanes.size
+  claim ends_with_first(route + [lane], lanes, count)
+    == (ends_with_first(route, lanes, count - 1) and lanes[count - 1] == lane)
+}
+
+// The rest describe one call of `Rules.turn`.
+
+spec fn Rules.is_closed_by(self, progress: Progress, lane: Lane) -> Bool {
+  if not @has(progress) { return false }
+  rule = @list[progress.rule]
+  if rule.kind is :ban {
+    progress.driven == rule.lanes.size - 1 and lane == rule.lanes[progress.driven]
+  } else {
+    lane != rule.lanes[progress.driven]
+  }
+}
+
+spec fn Rules.is_continued(self, progress: Progress, before: [Progress], lane: Lane) -> Bool {
+  @has(progress)
+    and progress.driven > 1
+    and lane == @list[progress.rule].lanes[progress.driven - 1]
+    and before.has(Progress { ..progress, driven: progress.driven - 1 })
+}
+
+spec fn Rules.is_begun(self, progress: Progress, lane: Lane) -> Bool {
+  @has(progress) and progress.driven == 1 and lane == @list[progress.rule].lanes[0]
+}
