@@ -6,6 +6,10 @@ import ./conversion
 import ./export
 import ./output
 
+// Nothing is written until the export has passed its checks, and there's no other way to write.
+claim before io.save_or_print(_, _) { export.parse returned _ }
+claim never uses files except [files.read, io.save_or_print]
+
 // Converts a street map with turn restrictions into a plain graph of points and one-way links.
 data Options {
   export: cli.File?,  // the street export, in JSON (standard input if it's left out)

@@ -29,6 +29,8 @@ pub fn Link.meters(self) -> Int { @pieces.sum(piece => Int(piece.meters())) }
 // Adds the link that comes next.
 pub fn Link.extend(edit self, next: Link) {
   require next.from == @to
+  claim @from == old @from and @to == next.to and @pieces == old @pieces + next.pieces
+  claim @meters() == (old self).meters() + next.meters()
 
   @pieces.extend(next.pieces)
   @to = next.to
