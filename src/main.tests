@@ -112,3 +112,17 @@ test "stranded pickups are listed and counted" with scenarios {
     expect result.stdout.contains(`{"pickup":"q","reason":"no_way_in_or_out"}`)
   })
 }
+
+const divided_road: [u8] = embed "../examples/divided_road.json"
+
+test "the README's example" with scenarios {
+  with_tool(() => {
+    result = run_command("", input: divided_road)
+    expect result.exit_code == 0 and result.stderr == "plain-roads: 1 pickup of 3 left stranded\n"
+    expect result.stdout.contains(`{"pickup":"depot","reason":"no_way_in_or_out"}`)
+
+    // The gap can only be followed by Elm Street, so the two are one link.
+    through_gap = result.stdout.lines().filter(line => line.contains(`"gap"`))
+    expect through_gap.size == 1 and through_gap[0].contains(`"meters":95,`)
+  })
+}
