@@ -40,12 +40,6 @@ pub proof fn turns_follow_the_rules(
     == any rule in rules.list { breaks(rule, route, lane) }
   claim if rules.turn(under_way, lane) is some(next) { rules.sums_up(next, route + [lane]) }
 
-  prove every progress in under_way {
-    if rules.is_closed_by(progress, lane) { breaks(rules.list[progress.rule], route, lane) }
-  } by {
-    closing_is_needed(rules, progress, route, lane)
-  }
-
   prove every index in 0..rules.list.size {
     if breaks(rules.list[index], route, lane) {
       any progress in under_way { rules.is_closed_by(progress, lane) }
@@ -68,16 +62,7 @@ pub proof fn a_banned_turn_stays_closed(
 
   claim rules.turn(under_way, ban.lanes[1]) is none
 
-  prove breaks(ban, route, ban.lanes[1])
-
   turns_follow_the_rules(rules, under_way, route, ban.lanes[1])
-}
-
-proof fn closing_is_needed(rules: Rules, progress: Progress, route: [Lane], lane: Lane) {
-  require rules.is_partway(progress, route)
-  claim if rules.is_closed_by(progress, lane) { breaks(rules.list[progress.rule], route, lane) }
-
-  one_more_lane(route, lane, rules.list[progress.rule].lanes, progress.driven + 1)
 }
 
 proof fn breaking_is_caught(
@@ -93,20 +78,9 @@ proof fn breaking_is_caught(
   }
 
   spec lanes = rules.list[index].lanes
-  one_more_lane(route, lane, lanes, lanes.size)
   prove every driven in 1..lanes.size {
     if ends_with_first(route, lanes, driven) { under_way.has(Progress { rule: index, driven }) }
   }
-
-  prove if ends_with_first(route, lanes, lanes.size - 1) {
-    under_way.has(Progress { rule: index, driven: lanes.size - 1 })
-  }
-}
-
-proof fn one_more_lane(route: [Lane], lane: Lane, lanes: [Lane], count: Int) {
-  require 1 <= count <= lanes.size
-  claim ends_with_first(route + [lane], lanes, count)
-    == (ends_with_first(route, lanes, count - 1) and lanes[count - 1] == lane)
 }
 
 // The rest describe one call of `Rules.turn`.
