@@ -1,6 +1,6 @@
 import ./export { City }
-import ./random_maps { random_export }
 import ./sketch { city_of, restriction }
+import ./tangled_maps { each_export, tangled_export }
 
 // Each copy's junction, in alphabetical order.
 fn junctions(city: City) -> Text {
@@ -32,26 +32,50 @@ test "a street that no car can enter is kept only for a pickup on it" {
   expect junctions(city_of("A>B B>C", [ban], pickups: [("BC", 1)])) == "ABC"
 }
 
-// Whether the same routes of up to `legs` streets are open from two copies.
-fn have_same_routes(layout: Layout, a: CopyId, b: CopyId, legs: Int) -> Bool {
-  if legs == 0 or a == b { return true }
-  (ours, theirs) = (layout.copies[a].exits, layout.copies[b].exits)
-  if ours.map(exit => exit.lane) != theirs.map(exit => exit.lane) { return false }
-  for index, exit in ours {
-    if not have_same_routes(layout, exit.to, theirs[index].to, legs - 1) { return false }
+// The fewest streets that cars from two copies drive together before their open turns differ.
+fn legs_until_different(layout: Layout, a: CopyId, b: CopyId) -> Int? {
+  var pairs = Map.of_pairs([((a, b), 0)]), done = 0
+  while done < pairs.size {
+    (pair, legs) = (pairs.key_at(done), pairs.value_at(done))
+    (ours, theirs) = (layout.copies[pair.0].exits, layout.copies[pair.1].exits)
+    if ours.map(exit => exit.lane) != theirs.map(exit => exit.lane) { return legs }
+    for index, exit in ours {
+      _ = pairs.position_or_insert((exit.to, theirs[index].to), legs + 1)
+    }
+
+    done += 1
   }
 
-  true
+  none
 }
 
-test "some route tells any two copies of a junction apart" (seed: u64) {
-  city = export.resolve(random_export(seed))
+// That number, for every two copies of a junction.
+fn differences(map: export.Export) -> List<Int?> {
+  city = export.resolve(map)
   layout = simplify(city.map, copies.explore(city))
+  var found = List<Int?>()
   for a: CopyId, first in layout.copies {
     for b: CopyId, second in layout.copies {
       if a < b and first.approach.junction == second.approach.junction {
-        expect not have_same_routes(layout, a, b, random_maps.longest_restriction)
+        found.push(legs_until_different(layout, a, b))
       }
     }
   }
+
+  found
+}
+
+test "some route tells any two copies of a junction apart" (seed: u64) {
+  expect differences(each_export(seed)).all(legs => legs is not none)
+}
+
+test "many tangled maps have copies that differ only after more than five streets" {
+  var count = 0
+  for seed in 0..100 {
+    if differences(tangled_export(u64(seed))).any(it => it is some(legs) and legs > 5) {
+      count += 1
+    }
+  }
+
+  expect count >= 10
 }
