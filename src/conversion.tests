@@ -1,28 +1,13 @@
 // Compares the JSON that's written for random maps with the model in traffic_law.tests.
-import json { Json }
+import ./document { Document, document_for }
 import ./export { Export, PickupRecord }
-import ./output {
-  ContradictionRecord, LinkRecord, PieceRecord, PointRecord, StopRecord, StrandedRecord,
-}
+import ./model_car { Car, Move, cars_leaving, drivable_legs, move_along }
+import ./output { LinkRecord, PieceRecord, PointRecord }
 import ./random_maps { longest_restriction, random_export }
+import ./tangled_maps { each_export }
 import ./traffic_law { Leg, legal_routes, legal_turns, named_next }
 
 const most_legs = longest_restriction + 1
-
-data Document is Json {
-  points: List<PointRecord>,
-  links: List<LinkRecord>,
-  pickups: List<StopRecord>,
-  stranded: List<StrandedRecord>,
-  contradictions: List<ContradictionRecord>,
-}
-
-fn document_for(map: Export) -> Document {
-  city = export.resolve(map)
-  var written = List<u8>()
-  output.write(city, convert(city), bytes => written.extend(bytes))
-  json.decode_strict<Document>(written)
-}
 
 // A route between two pickups, with one piece for each street that it drives on.
 data Trip { from: Text, to: Text, pieces: List<PieceRecord> = [], meters: Int = 0 }
@@ -128,10 +113,142 @@ test "a route from any point of the graph is legal" (seed: u64) {
   }
 }
 
+// The links from a point that cover some road.
+fn Document.roads_from(self, point: Int) -> List<LinkRecord> {
+  @links.filter(link => link.from == point and not link.streets.is_empty())
+}
+
+// Where the other links from a point lead.
+fn Document.joined_to(self, point: Int) -> List<Int> {
+  @links.filter(link => link.from == point and link.streets.is_empty()).map(link => link.to)
+}
+
+// Drives a link that begins with one of these moves. Returns the car after each of its pieces.
+fn drive(map: Export, first_moves: [Move], link: LinkRecord) -> List<Car> {
+  var cars = List<Car>(), moves = copy first_moves
+  for piece in link.streets {
+    if cars.last() is some(car) { moves = car.moves(map) }
+    taken = moves.filter(move => move.piece == piece)
+    expect taken.map(move => move.piece) == [piece]
+    cars.push(taken[0].car)
+  }
+
+  cars
+}
+
+// The cars that set off from a pickup, each with the point that it starts at.
+fn Document.departures(self, map: Export, index: Int) -> List<(Int, Car)> {
+  cars = cars_leaving(map, map.pickups[index])
+  points = @joined_to(@pickups[index].depart)
+  expect points.size == cars.size and @roads_from(@pickups[index].depart) == []
+
+  cars.map(car => {
+    piece = car.moves(map)[0].piece
+    facing = points.filter(point => @roads_from(point).any(link => link.streets[0] == piece))
+    expect facing.size == 1
+    (facing[0], car)
+  })
+}
+
+test "however far a car drives from a pickup, the graph offers just its legal moves" (seed: u64) {
+  map = each_export(seed)
+  graph = document_for(map)
+  var to_visit = List<(Int, Car)>(), visited = Set<(Int, Car)>()
+  for index, _ in map.pickups { to_visit.append(graph.departures(map, index)) }
+
+  while to_visit.pop() is some((point, car)) {
+    if not visited.add((point, car)) { continue }
+    for index, pickup in map.pickups {
+      expect graph.joined_to(point).has(graph.pickups[index].arrive) == car.is_beside(pickup)
+    }
+
+    (links, moves) = (graph.roads_from(point), car.moves(map))
+    expect links.size == moves.size
+    expect Set.of(links.map(link => link.streets[0])) == Set.of(moves.map(move => move.piece))
+    for link in links {
+      cars = drive(map, moves, link)
+
+      // A link hides no pickup and no choice.
+      expect cars[..cars.size - 1].all(it => it.meters is none and it.moves(map).size == 1)
+      to_visit.push((link.to, cars[cars.size - 1]))
+    }
+  }
+}
+
+test "however far a car drives from any point, it makes only legal moves" (seed: u64) {
+  map = each_export(seed)
+  graph = document_for(map)
+  var to_visit = List<(Int, List<Move>)>(), visited = Set<(Int, Car)>()
+  for point in graph.points {
+    to_visit.push((point.id, drivable_legs(map).map(leg => move_along(map, [leg], point.meters))))
+  }
+
+  while to_visit.pop() is some((point, moves)) {
+    for link in graph.roads_from(point) {
+      cars = drive(map, moves, link)
+      car = cars[cars.size - 1]
+      if visited.add((link.to, car)) { to_visit.push((link.to, car.moves(map))) }
+    }
+  }
+}
+
+// So the two tests above needn't drive through one.
+test "a link that covers no road can only begin or end a route" (seed: u64) {
+  graph = document_for(each_export(seed))
+  for link in graph.links {
+    expect not graph.pickups.any(stop => link.to == stop.depart or link.from == stop.arrive)
+    expect link.streets.is_empty()
+      == graph.pickups.any(stop => link.from == stop.depart or link.to == stop.arrive)
+  }
+}
+
+// Whether a point is where a piece starts, or else where it ends.
+fn is_at(map: Export, point: PointRecord, piece: PieceRecord, is_start: Bool) -> Bool {
+  street = map.streets.first_where(it => it.id == piece.street) else return false
+  meters = if is_start { piece.from_meters } else { piece.to_meters }
+  (junction, junction_meters) = if is_start == (piece.direction is :forward) {
+    (street.from, u32(0))
+  } else {
+    (street.to, street.meters)
+  }
+
+  point == PointRecord { id: point.id, street: street.id, meters }
+    or (point == PointRecord { id: point.id, junction } and meters == junction_meters)
+}
+
+test "a link begins and ends where its points say, and is as long as its pieces" (seed: u64) {
+  map = each_export(seed)
+  graph = document_for(map)
+  for id, point in graph.points { expect point.id == id }
+  for id, link in graph.links {
+    expect link.id == id
+    expect link.meters == link.streets.sum(it => (Int(it.to_meters) - it.from_meters).abs())
+
+    (from, to) = (graph.points[link.from], graph.points[link.to])
+    if link.streets.is_empty() {
+      expect PointRecord { ..from, id: to.id } == to
+    } else {
+      expect is_at(map, from, link.streets[0], is_start: true)
+      expect is_at(map, to, link.streets[link.streets.size - 1], is_start: false)
+    }
+  }
+}
+
+test "a pickup's points are where the export puts it" (seed: u64) {
+  map = each_export(seed)
+  graph = document_for(map)
+  expect graph.pickups.map(stop => stop.id[..]) == map.pickups.map(pickup => pickup.id[..])
+  for index, pickup in map.pickups {
+    for id in [graph.pickups[index].depart, graph.pickups[index].arrive] {
+      expect graph.points[id] == PointRecord { id, street: pickup.street, meters: pickup.meters }
+    }
+  }
+}
+
 test "a junction with one way in and one way out is left only on a ring or to turn around" (
   seed: u64,
 ) {
-  document = document_for(random_export(seed))
+  document = document_for(each_export(seed))
   for point in document.points.filter(point => point.junction is not none) {
     ways_in = document.links.filter(link => link.to == point.id)
     ways_out = document.links.filter(link => link.from == point.id)
