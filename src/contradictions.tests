@@ -1,7 +1,11 @@
 import ./conversion
-import ./export { RestrictionRecord }
-import ./output
+import ./document { document_for }
+import ./export { Export, RestrictionRecord }
+import ./model_car { all_cars }
+import ./output { ContradictionRecord }
 import ./sketch { city_of, restriction }
+import ./tangled_maps { each_export }
+import ./traffic_law { Leg, is_u_turn, legal_turns, legs_from, named_next }
 
 // The warnings about a crossroads at X, without their quotes.
 fn reported(restrictions: [RestrictionRecord], barriers: Str = "") -> List<Text> {
@@ -44,4 +48,52 @@ test "every dispute is reported in one run" {
       line("AX", "XB", "restriction 1, restriction 2"),
       line("XB", "XC", "restriction 3, restriction 4"),
     ]
+}
+
+// A turn that's both required and illegal for some car, with the restrictions on either side.
+data Dispute { from: Leg, into: Leg, parties: List<Text> }
+
+fn disputes_after(map: Export, route: [Leg]) -> List<Dispute> {
+  from = route[route.size - 1]
+  var disputes = List<Dispute>()
+  for into in legs_from(map, from.end()) {
+    requiring =
+      map.restrictions.filter(it => it.kind is :mandatory and named_next(map, it, route).has(into))
+    if requiring.is_empty() or legal_turns(map, route).has(into) { continue }
+
+    closing = map.restrictions.filter(it => match it.kind {
+      :ban => named_next(map, it, route).has(into)
+      :mandatory => named_next(map, it, route).any(leg => leg != into)
+    })
+
+    disputes.push(Dispute { from, into, parties: (requiring + closing).map(it => "{it.id}") })
+  }
+
+  disputes
+}
+
+// The report on the disputes at the end of one leg. Its lists are in the export's order.
+fn report_on(map: Export, from: Leg, disputes: [Dispute]) -> ContradictionRecord {
+  ContradictionRecord {
+    at: from.end(),
+    from: from.street.id,
+    closed: map.streets
+      .filter(street => disputes.any(it => it.into.street == street))
+      .map(street => "{street.id}"),
+    restrictions: map.restrictions
+      .map(record => "{record.id}")
+      .filter(id => disputes.any(it => it.parties.has(id))),
+    barrier: map.barriers.any(name => name == from.end())
+      and disputes.any(it => not is_u_turn(from, it.into)),
+    one_way: disputes.any(it => it.into.is_wrong_way()),
+  }
+}
+
+test "the reports name every side of every dispute, and no bystander" (seed: u64) {
+  map = each_export(seed)
+  disputes =
+    all_cars(map).filter(car => car.meters is none).flat_map(car => disputes_after(map, car.recent))
+  expected = disputes.group_by(it => it.from).map((from, here) => report_on(map, from, here))
+  expect document_for(map).contradictions.sorted_by(it => (it.at[..], it.from[..]))
+    == expected.sorted_by(it => (it.at[..], it.from[..]))
 }

@@ -31,6 +31,24 @@ pub fn Car.moves(self, map: Export) -> List<Move> {
   legal_turns(map, @recent).map(leg => move_along(map, worth_remembering(map, @recent + [leg])))
 }
 
+// The cars that these can become by one move or more.
+pub fn reached_from(map: Export, cars: [Car]) -> Set<Car> {
+  var reached = Set<Car>(), to_visit = copy cars
+  while to_visit.pop() is some(car) {
+    for move in car.moves(map) {
+      if reached.add(move.car) { to_visit.push(move.car) }
+    }
+  }
+
+  reached
+}
+
+// Every car that has kept the law, wherever it set off.
+pub fn all_cars(map: Export) -> List<Car> {
+  fresh = drivable_legs(map).map(leg => move_along(map, [leg]).car)
+  Set.of(fresh).union(reached_from(map, fresh)).keys()
+}
+
 // Drives along the last leg, from a pickup or else from the leg's start.
 pub fn move_along(map: Export, recent: [Leg], from: u32? = none) -> Move {
   leg = recent[recent.size - 1]
