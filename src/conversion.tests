@@ -5,7 +5,7 @@ import ./model_car { Car, Move, cars_leaving, drivable_legs, move_along }
 import ./output { LinkRecord, PieceRecord, PointRecord }
 import ./random_maps { longest_restriction, random_export }
 import ./tangled_maps { each_export }
-import ./traffic_law { Leg, legal_routes, legal_turns, named_next }
+import ./traffic_law { Leg, legal_routes, legal_turns, legs_of, named_next }
 
 const most_legs = longest_restriction + 1
 
@@ -281,6 +281,12 @@ test "a turn is reported if it's required but illegal, with the restrictions tha
 
   expect Set.of(reports.flat_map(it => it.closed.map(street => (it.at, it.from, street))))
     == disputed
+}
+
+test "a restriction that begins the wrong way down a one-way street changes nothing" (seed: u64) {
+  map = each_export(seed)
+  binding = map.restrictions.filter(it => not legs_of(map, it)[0].is_wrong_way())
+  expect document_for(map) == document_for(Export { ..map, restrictions: binding })
 }
 
 // The points that one or more links lead to from a point.

@@ -36,6 +36,11 @@ test "a car can't turn around at a bend, unless a restriction makes it" {
     == ["AX BX", "AX", "AX"]
 }
 
+test "a restriction that no car can come under doesn't let cars turn around at a bend" {
+  wrong_way = restriction("r", :mandatory, "AW AX AX", "A")
+  expect exits_at(city_of("A-X B-X A>W", [wrong_way]), "X") == ["AX BX", "BX", "AX"]
+}
+
 test "a car can turn around where a two-way street meets a one-way one" {
   expect exits_at(city_of("A-X B>X"), "X") == ["AX"]
 }

@@ -80,6 +80,7 @@ pub fn legal_turns(map: Export, route: [Leg]) -> List<Leg> {
 fn has_mandatory_u_turn(map: Export, from: Leg) -> Bool {
   for restriction in map.restrictions.filter(it => it.kind is :mandatory) {
     legs = legs_of(map, restriction)
+    if legs[0].is_wrong_way() { continue }
     for i in 1..legs.size {
       if legs[i - 1] == from and is_u_turn(from, legs[i]) { return true }
     }
