@@ -12,8 +12,9 @@
   that restriction's first street, or is on it already.
 - **When is a pickup stranded?** We say that it is when a car can't get to it from the main
   network, or back from it. The main network is the part of the map that cars can drive around in
-  which passes the most pickups, or in a tie has the most road. If a car can never come back to
-  where it was, there's no main network, and every pickup is stranded.
+  which passes the most pickups, or in a tie has the most road, counting each street once. If that
+  ties too, either may be chosen. If a car can never come back to where it was, there's no main
+  network, and every pickup is stranded.
 - **What does a mandatory turn over several streets require?** As in OpenStreetMap, a car that
   drives the first street has to follow all the rest.
 
@@ -34,7 +35,8 @@
 - A dispute with a ban over several streets closes the turn only to cars that the ban applies to.
 - A restriction that no car could come under, such as one that begins the wrong way down a one-way
   street, has no effect and isn't reported.
-- A mandatory U-turn at a bend lets every car that arrives by that street turn around there.
+- A mandatory U-turn at a bend lets every car that arrives by that street turn around there,
+  provided that some car could come under its restriction.
 - A restriction can't name a two-way street that starts and ends at the same junction, since that
   doesn't say which way around is meant. The street has to be split.
 - These are mistakes in the export too: an unknown field, a blank name, an id or a barrier that's

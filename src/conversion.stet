@@ -15,6 +15,6 @@ pub fn convert(city: City) -> Conversion {
   disputed = contradictions.find(city, explored)
   layout = merging.simplify(city.map, explored)
   graph = collapse.collapse(paving.pave(city, layout))
-  cut_off = stranded.find(graph)
+  cut_off = stranded.find(city.map, graph)
   Conversion { roads: graph, stranded: cut_off, contradictions: disputed }
 }

@@ -49,6 +49,31 @@ pub fn all_cars(map: Export) -> List<Car> {
   Set.of(fresh).union(reached_from(map, fresh)).keys()
 }
 
+// The groups of cars in which each can become every other, and itself again.
+pub fn networks(map: Export) -> List<List<Car>> {
+  cars = all_cars(map)
+  var leads_to = cars.map(car => {
+    moves = car.moves(map)
+    cars.map(other => moves.any(move => move.car == other))
+  })
+
+  for via in 0..cars.size {
+    for from in 0..cars.size {
+      if not leads_to[from][via] { continue }
+      for to in 0..cars.size {
+        if leads_to[via][to] { leads_to[from][to] = true }
+      }
+    }
+  }
+
+  var groups = Map<List<Bool>, List<Car>>()
+  for index, car in cars {
+    if leads_to[index][index] { groups.get_or_insert(leads_to[index], []).push(car) }
+  }
+
+  groups.values()
+}
+
 // Drives along the last leg, from a pickup or else from the leg's start.
 pub fn move_along(map: Export, recent: [Leg], from: u32? = none) -> Move {
   leg = recent[recent.size - 1]

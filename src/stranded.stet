@@ -3,16 +3,17 @@
 // connected to the same one in both directions.
 import graph { Components, Graph }
 import ./roads { PointId, Roads }
+import ./streets { StreetId, StreetMap }
 
 // `pickup` is a position in the export's list.
 pub data Stranded { pickup: Size, reason: Reason }
 pub type Reason = no_way_in | no_way_out | no_way_in_or_out
 
-pub fn find(roads: Roads) -> List<Stranded> {
+pub fn find(map: StreetMap, roads: Roads) -> List<Stranded> {
   edges = roads.links.map(link => (Int(link.from), Int(link.to)))
   links = Graph.from_edges(roads.points.size, edges) else panic("the graph has over 2^30 links")
   networks = links.strongly_connected_components()
-  main = main_network(roads, links, networks)
+  main = main_network(map, roads, links, networks)
   is_main = networks.labels.map(network => network == main)
   has_way_in = links.descendants(is_main)
   has_way_out = links.ancestors(is_main)
@@ -35,24 +36,45 @@ table reason_for(has_way_in: Bool, has_way_out: Bool) -> Reason? {
 
 // The network that passes the most pickups, and of those the one with the most road. There's none
 // if no car can ever come back to where it was.
-fn main_network(roads: Roads, links: Graph, networks: Components) -> u32? {
+fn main_network(map: StreetMap, roads: Roads, links: Graph, networks: Components) -> u32? {
+  passed = pickups_passed(roads, links, networks)
+  most = try passed.values().max()
+  busiest = passed.keys().filter(network => passed[network] == most)
+  if busiest is [only] { return only }
+
+  meters = road_meters(map, roads, networks)
+  busiest.max_by(network => meters[network])
+}
+
+// How many pickups each network passes.
+fn pickups_passed(roads: Roads, links: Graph, networks: Components) -> Map<u32, Int> {
   var pickups_at = Map<PointId, Int>()
   for stop in roads.stops { pickups_at.increment(stop.arrive) }
 
-  var sizes = Map<u32, NetworkSize>(), counted = Set<(u32, PointId)>()
+  var passed = Map<u32, Int>(), counted = Set<(u32, PointId)>()
   for link in roads.links {
     if not links.is_on_cycle(networks, Int(link.from)) { continue }
     network = networks.labels[Int(link.from)]
-    edit size = sizes.get_or_insert(network, NetworkSize {})
-    if networks.labels[Int(link.to)] == network { size.meters += link.meters() }
+    edit total = passed.get_or_insert(network, 0)
 
     // A network may pass a pickup in both directions, and on several copies of a lane.
-    if pickups_at.get(link.to) is some(count) and counted.add((network, link.to)) {
-      size.pickups += count
+    if pickups_at.get(link.to) is some(count) and counted.add((network, link.to)) { total += count }
+  }
+
+  passed
+}
+
+// How much real road each network has. A street counts once, however many links cover it.
+fn road_meters(map: StreetMap, roads: Roads, networks: Components) -> Map<u32, Int> {
+  var meters = Map<u32, Int>(), counted = Set<(u32, StreetId)>()
+  for link in roads.links {
+    network = networks.labels[Int(link.from)]
+    if networks.labels[Int(link.to)] != network { continue }
+    for piece in link.pieces {
+      street = piece.lane.street
+      if counted.add((network, street)) { meters.get_or_insert(network, 0) += street.meters }
     }
   }
 
-  sizes.keys().max_by(network => (sizes[network].pickups, sizes[network].meters))
+  meters
 }
-
-data NetworkSize { pickups: Int = 0, meters: Int = 0 }

@@ -1,6 +1,10 @@
 import ./conversion
-import ./export { City }
+import ./document { document_for }
+import ./export { City, Export }
+import ./model_car { Car, cars_leaving, networks, reached_from }
+import ./output { StrandedRecord }
 import ./sketch { city_of, restriction }
+import ./tangled_maps { each_export }
 
 fn stranded_in(city: City) -> List<Text> {
   conversion.convert(city).stranded.map(it => "{city.pickups[it.pickup].name} {it.reason.name}")
@@ -30,9 +34,56 @@ test "of two networks with as many pickups, the longer is the main one" {
     == ["YZ1 no_way_in_or_out"]
 }
 
+test "a street counts once toward a network's road, however many links cover it" {
+  pickups: List<(Str, u32)> = [("AB", 1), ("XP", 1)]
+  bans = [restriction("1", :ban, "XP XQ", "X"), restriction("2", :ban, "XQ XR", "X")]
+  expect stranded_in(city_of("A-B B-C C-D D-E X-P X-Q X-R", bans, pickups: pickups))
+    == ["XP1 no_way_in_or_out"]
+  expect stranded_in(city_of("A>B B>C C>A X-P P-Q", pickups: pickups)) == ["XP1 no_way_in_or_out"]
+}
+
 test "every pickup is stranded if a car can never come back" {
   expect stranded_in(city_of("A>B", pickups: [("AB", 1), ("AB", 2)]))
     == ["AB1 no_way_in_or_out", "AB2 no_way_in_or_out"]
 }
 
 test "an empty map has nothing stranded" { expect stranded_in(city_of("")) == [] }
+
+// How many pickups a network passes, and how much road it has.
+fn rank(map: Export, network: [Car]) -> (Int, Int) {
+  pickups = map.pickups.count(pickup => network.any(car => car.is_beside(pickup)))
+  driven = map.streets.filter(street => network.any(car => car.leg().street == street))
+  (pickups, driven.sum(street => Int(street.meters)))
+}
+
+fn stranded_from(map: Export, network: [Car]) -> List<StrandedRecord> {
+  arriving = reached_from(map, network)
+  map.pickups.filter_map(pickup => {
+    gets_in = arriving.any(car => car.is_beside(pickup))
+    leaving = reached_from(map, cars_leaving(map, pickup))
+    gets_out = network.any(car => leaving.has(car))
+    if gets_in and gets_out { return none }
+
+    reason: Reason = if gets_in {
+      :no_way_out
+    } else if gets_out {
+      :no_way_in
+    } else {
+      :no_way_in_or_out
+    }
+
+    StrandedRecord { pickup: pickup.id, reason }
+  })
+}
+
+test "the stranded pickups and their reasons are exactly the model's" (seed: u64) {
+  map = each_export(seed)
+  listed = document_for(map).stranded
+  candidates = networks(map)
+  if candidates.map(it => rank(map, it)).max() is some(best) {
+    // Networks that tie on both counts have an equal right to be the main one.
+    expect candidates.any(it => rank(map, it) == best and listed == stranded_from(map, it))
+  } else {
+    expect listed == stranded_from(map, [])
+  }
+}
