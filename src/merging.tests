@@ -1,4 +1,6 @@
+import ./document { document_for }
 import ./export { City }
+import ./model_car { cars_leaving, drivable_legs, move_along, networks, reached_from }
 import ./sketch { city_of, restriction }
 import ./tangled_maps { each_export, tangled_export }
 
@@ -78,4 +80,18 @@ test "many tangled maps have copies that differ only after more than five street
   }
 
   expect count >= 10
+}
+
+test "the graph has just the road that a car can get to" (seed: u64) {
+  map = each_export(seed)
+  legs = drivable_legs(map)
+  entering = legs
+    .filter(leg => not legs.any(other => other.end() == leg.start()))
+    .map(leg => move_along(map, [leg]))
+  sources = entering.map(move => move.car)
+    + map.pickups.flat_map(pickup => cars_leaving(map, pickup))
+    + networks(map).map(network => network[0])
+  moves = entering + (sources + reached_from(map, sources).keys()).flat_map(car => car.moves(map))
+  expect Set.of(document_for(map).links.flat_map(link => link.streets))
+    == Set.of(moves.map(move => move.piece))
 }
