@@ -26,7 +26,7 @@ pub data PickupRecord { id: Name, street: Name, meters: Meters }
 pub Export is Json
 
 // An export whose names have all been looked up.
-pub data City { map: StreetMap = StreetMap {}, rules: Rules = Rules(), pickups: List<Pickup> = [] }
+pub data City { map: StreetMap = StreetMap(), rules: Rules = Rules(), pickups: List<Pickup> = [] }
 pub data Pickup { name: Text, place: Place }
 
 // Every mistake that was found, so that they can all be mended at once.
@@ -103,9 +103,8 @@ fn Resolver.add_street(edit self, record: StreetRecord) {
 // The export has no list of junctions. Each one exists because a street names it.
 fn Resolver.add_junction(edit self, name: Str) -> JunctionId {
   if @junction_ids.get(name) is some(known) { return known }
-  id = JunctionId(@city.map.junctions.size)
+  id = @city.map.add_junction(name)
   @junction_ids[name] = id
-  @city.map.junctions.push(streets.Junction { name })
   id
 }
 

@@ -2,7 +2,18 @@
 
 pub type Meters = u32
 
-pub data StreetMap { junctions: List<Junction> = [], streets: List<Street> = [] }
+pub type StreetMap {
+  pub readonly junctions: List<Junction> = [],
+  pub readonly streets: List<Street> = [],
+}
+  claim every street in @streets {
+    Int(street.from) < @junctions.size and Int(street.to) < @junctions.size
+  }
+  // A junction lists just the lanes that start there.
+  claim every id: JunctionId, junction in @junctions {
+    every lane: Lane { junction.lanes.has(lane) == (tail_of(@streets, lane) == id) }
+  }
+
 pub type JunctionId = index of StreetMap.junctions
 pub type StreetId = index of StreetMap.streets
 
@@ -22,6 +33,14 @@ pub data Place { street: StreetId, meters: Meters }
 
 pub fn Lane.reversed(self) -> Lane {
   Lane { street: @street, direction: if @direction is :forward { :backward } else { :forward } }
+}
+
+pub fn StreetMap.new() -> StreetMap { StreetMap {} }
+
+pub fn StreetMap.add_junction(edit self, name: Str) -> JunctionId {
+  id = JunctionId(@junctions.size)
+  @junctions.push(Junction { name })
+  id
 }
 
 pub fn StreetMap.add_street(edit self, take street: Street) {
@@ -44,15 +63,52 @@ pub fn StreetMap.is_drivable(self, lane: Lane) -> Bool {
 
 // The lanes that lead out of a junction, before any turn rule is applied.
 pub fn StreetMap.exits(self, junction: JunctionId) -> List<Lane> {
+  claim every lane: Lane {
+    result.has(lane) == (@can_drive(lane) and @tail(lane) == junction)
+  }
+
   junction.lanes.filter(lane => @is_drivable(lane))
 }
 
 // The lanes that lead into a junction.
 pub fn StreetMap.entries(self, junction: JunctionId) -> List<Lane> {
+  claim every lane: Lane {
+    result.has(lane) == (@can_drive(lane) and @head(lane) == junction)
+  }
+
+  prove every lane: Lane {
+    if @head(lane) == junction { @junctions[junction].lanes.has(lane.reversed()) }
+  }
+
   junction.lanes.map(lane => lane.reversed()).filter(lane => @is_drivable(lane))
 }
 
 // The directions in which a street can be driven.
 pub fn StreetMap.lanes_of(self, street: StreetId) -> List<Lane> {
+  claim every lane: Lane {
+    result.has(lane) == (@can_drive(lane) and lane.street == street)
+  }
+
   Direction.all.map(direction => Lane { street, direction }).filter(lane => @is_drivable(lane))
+}
+
+// The rest are terms for claims. Each has a value even for a lane that isn't on the map.
+
+pub spec fn StreetMap.can_drive(self, lane: Lane) -> Bool {
+  @streets.get(Int(lane.street)) is some(street)
+    and not (street.is_one_way and lane.direction is :backward)
+}
+
+// The junction where a lane starts.
+pub spec fn StreetMap.tail(self, lane: Lane) -> JunctionId? { tail_of(@streets, lane) }
+
+spec fn tail_of(streets: [Street], lane: Lane) -> JunctionId? {
+  street = streets.get(Int(lane.street)) else return none
+  if lane.direction is :forward { street.from } else { street.to }
+}
+
+// The junction where a lane ends.
+pub spec fn StreetMap.head(self, lane: Lane) -> JunctionId? {
+  street = @streets.get(Int(lane.street)) else return none
+  if lane.direction is :forward { street.to } else { street.from }
 }

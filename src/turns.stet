@@ -65,12 +65,8 @@ pub fn Rules.last_lane(self, progress: Progress) -> Lane {
 pub fn Rules.turn(self, under_way: [Progress], lane: Lane) -> List<Progress>? {
   require every progress in under_way { @has(progress) }
 
-  claim (result is none) == any progress in under_way { @is_closed_by(progress, lane) }
-  claim if result is some(after) {
-    every progress: Progress {
-      after.has(progress) == (@is_continued(progress, under_way, lane) or @is_begun(progress, lane))
-    }
-  }
+  claim (result is none) == @is_closed(under_way, lane)
+  claim if result is some(after) { @is_advanced(under_way, lane, after) }
 
   if under_way.any(progress => @closes(progress, lane)) { return none }
 

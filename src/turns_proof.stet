@@ -16,9 +16,20 @@ spec fn breaks(rule: Rule, route: [Lane], lane: Lane) -> Bool {
   }
 }
 
+pub spec fn Rules.forbid(self, route: [Lane], lane: Lane) -> Bool {
+  any rule in @list { breaks(rule, route, lane) }
+}
+
 // Whether `under_way` has just the rules that a route is partway through.
-spec fn Rules.sums_up(self, under_way: [Progress], route: [Lane]) -> Bool {
+pub spec fn Rules.sums_up(self, under_way: [Progress], route: [Lane]) -> Bool {
   every progress: Progress { under_way.has(progress) == @is_partway(progress, route) }
+}
+
+// Whether it has at least those, as it does if the route is only the end of what was driven.
+pub spec fn Rules.covers(self, under_way: [Progress], route: [Lane]) -> Bool {
+  every progress: Progress {
+    if @is_partway(progress, route) { under_way.has(progress) }
+  }
 }
 
 spec fn Rules.is_partway(self, progress: Progress, route: [Lane]) -> Bool {
@@ -36,16 +47,12 @@ pub proof fn turns_follow_the_rules(
   require rules.sums_up(under_way, route)
 
   claim rules.sums_up([], [])
-  claim (rules.turn(under_way, lane) is none)
-    == any rule in rules.list { breaks(rule, route, lane) }
+  claim (rules.turn(under_way, lane) is none) == rules.forbid(route, lane)
   claim if rules.turn(under_way, lane) is some(next) { rules.sums_up(next, route + [lane]) }
 
-  prove every index in 0..rules.list.size {
-    if breaks(rules.list[index], route, lane) {
-      any progress in under_way { rules.is_closed_by(progress, lane) }
-    }
-  } by {
-    breaking_is_caught(rules, under_way, index, route, lane)
+  only_breaking_is_closed(rules, under_way, route, lane)
+  if rules.turn(under_way, lane) is some(next) {
+    advancing_keeps_track(rules, under_way, route, lane, next)
   }
 }
 
@@ -65,6 +72,35 @@ pub proof fn a_banned_turn_stays_closed(
   turns_follow_the_rules(rules, under_way, route, ban.lanes[1])
 }
 
+pub proof fn only_breaking_is_closed(
+  rules: Rules,
+  under_way: [Progress],
+  route: [Lane],
+  lane: Lane,
+) {
+  require rules.sums_up(under_way, route)
+  claim if rules.is_closed(under_way, lane) { rules.forbid(route, lane) }
+}
+
+pub proof fn advancing_keeps_track(
+  rules: Rules,
+  before: [Progress],
+  route: [Lane],
+  lane: Lane,
+  after: [Progress],
+) {
+  require rules.covers(before, route)
+  require not rules.is_closed(before, lane), rules.is_advanced(before, lane, after)
+
+  claim not rules.forbid(route, lane)
+  claim rules.covers(after, route + [lane])
+  claim if rules.sums_up(before, route) { rules.sums_up(after, route + [lane]) }
+
+  prove every index in 0..rules.list.size { not breaks(rules.list[index], route, lane) } by {
+    breaking_is_caught(rules, before, index, route, lane)
+  }
+}
+
 proof fn breaking_is_caught(
   rules: Rules,
   under_way: [Progress],
@@ -72,7 +108,7 @@ proof fn breaking_is_caught(
   route: [Lane],
   lane: Lane,
 ) {
-  require rules.sums_up(under_way, route), index < rules.list.size
+  require rules.covers(under_way, route), index < rules.list.size
   claim if breaks(rules.list[index], route, lane) {
     any progress in under_way { rules.is_closed_by(progress, lane) }
   }
@@ -84,6 +120,16 @@ proof fn breaking_is_caught(
 }
 
 // The rest describe one call of `Rules.turn`.
+
+pub spec fn Rules.is_closed(self, under_way: [Progress], lane: Lane) -> Bool {
+  any progress in under_way { @is_closed_by(progress, lane) }
+}
+
+pub spec fn Rules.is_advanced(self, before: [Progress], lane: Lane, after: [Progress]) -> Bool {
+  every progress: Progress {
+    after.has(progress) == (@is_continued(progress, before, lane) or @is_begun(progress, lane))
+  }
+}
 
 spec fn Rules.is_closed_by(self, progress: Progress, lane: Lane) -> Bool {
   if not @has(progress) { return false }
