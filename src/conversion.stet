@@ -13,7 +13,7 @@ pub data Conversion { roads: Roads, stranded: List<Stranded>, contradictions: Li
 pub fn convert(city: City) -> Conversion {
   explored = copies.explore(city)
   disputed = contradictions.find(city, explored)
-  layout = merging.simplify(city.map, explored)
+  layout = merging.simplify(city, explored)
   graph = collapse.collapse(paving.pave(city, layout))
   cut_off = stranded.find(city.map, graph)
   Conversion { roads: graph, stranded: cut_off, contradictions: disputed }

@@ -1,26 +1,54 @@
 // Leaves a junction with several copies only where the approach matters. It drops the copies that
 // no car can get to, and merges those from which the same routes are open.
+part merging_proof
+
 import ./copies { CopyId, Exit, JunctionCopy, Layout }
+import ./export { City }
 import ./streets { JunctionId, StreetMap }
 
-pub fn simplify(map: StreetMap, layout: Layout) -> Layout {
-  is_used = used_copies(map, layout)
-  leaders = find_leaders(map, layout, is_used)
+pub fn simplify(city: City, layout: Layout) -> Layout {
+  proved require layout.is_true_to(city)
+  claim result.is_true_to(city)
 
-  var merged = Layout {}, new_ids = SideTable<CopyId, CopyId?>.filled(layout.copies, none)
-  for id: CopyId, junction in layout.copies {
+  is_used = used_copies(city.map, layout)
+  leaders = find_leaders(city, layout, is_used)
+
+  var kept = List<CopyId>(), new_ids = SideTable<CopyId, CopyId?>.filled(layout.copies, none)
+  for id: CopyId, _ in layout.copies {
+    invariant are_numbered(leaders.items, new_ids.items, kept)
+    invariant every earlier in kept { Int(earlier) < Int(id) }
+
     if is_used[id] and leaders[id] == id {
-      new_ids[id] = CopyId(merged.copies.size)
-      merged.copies.push(junction)
+      new_ids[id] = CopyId(kept.size)
+      kept.push(id)
     }
   }
 
-  for edit junction in merged.copies {
-    for edit exit in junction.exits { exit.to = renumbered(new_ids, leaders[exit.to]) }
+  var merged = Layout { copies: kept.map(id => with_new_ids(layout.copies[id], leaders, new_ids)) }
+  for lane, to in layout.starts {
+    invariant every it, _ in merged.starts { layout.starts.has(it) }
+    invariant every it, start in layout.starts {
+      _rest.has(it)
+        or (merged.starts.has(it)
+          and merged.starts.get(it) == merged_id(leaders.items, new_ids.items, start))
+    }
+
+    merged.starts[lane] = renumbered(new_ids, leaders[to])
   }
 
-  for lane, to in layout.starts { merged.starts[lane] = renumbered(new_ids, leaders[to]) }
+  proof merging_keeps_the_routes(city, layout, merged, leaders.items, new_ids.items, kept)
   merged
+}
+
+fn with_new_ids(
+  junction: JunctionCopy,
+  leaders: SideTable<CopyId, CopyId>,
+  new_ids: SideTable<CopyId, CopyId?>,
+) -> JunctionCopy {
+  claim is_renumbered(leaders.items, new_ids.items, junction, result)
+
+  exits = junction.exits.map(exit => Exit { ..exit, to: renumbered(new_ids, leaders[exit.to]) })
+  JunctionCopy { approach: junction.approach, exits }
 }
 
 fn renumbered(new_ids: SideTable<CopyId, CopyId?>, leader: CopyId) -> CopyId {
@@ -56,25 +84,63 @@ fn used_copies(map: StreetMap, layout: Layout) -> SideTable<CopyId, Bool> {
 // For each used copy, the first one from which the same routes are open. All of a junction's copies
 // start in one group. A group splits when its members have different exits, or the same exit to
 // different groups, and then the junctions next to it may have to split too.
+// An unused copy is its own leader, so that `renumbered` would catch an exit that led to one.
 fn find_leaders(
-  map: StreetMap,
+  city: City,
   layout: Layout,
   is_used: SideTable<CopyId, Bool>,
 ) -> SideTable<CopyId, CopyId> {
+  proved require layout.is_true_to(city)
+  claim can_merge(layout, result.items)
+
+  map = city.map
   var members = SideTable<JunctionId, List<CopyId>>.filled(map.junctions, [])
   var leaders = SideTable<CopyId, CopyId>.new()
   for id: CopyId, junction in layout.copies {
+    invariant leaders.items.size == Int(id) and stay_home(layout, leaders.items)
+    invariant are_grouped(layout, members.items, leaders.items)
+
     edit group = members[junction.approach.junction]
     if is_used[id] { group.push(id) }
-    leaders.push(group.first() else id)
+    leaders.push(if is_used[id] { group[0] } else { id })
   }
 
   var to_check = Set<JunctionId>()
-  for junction: JunctionId, _ in map.junctions { to_check.add(junction) }
+  for junction: JunctionId, _ in map.junctions {
+    invariant every it: JunctionId {
+      if Int(it) < Int(junction) { to_check.has(it) }
+    }
+
+    to_check.add(junction)
+  }
+
   while not to_check.is_empty() {
-    for junction in replace(edit to_check, Set()) {
+    invariant leaders.items.size == layout.copies.size and stay_home(layout, leaders.items)
+    invariant are_grouped(layout, members.items, leaders.items)
+    invariant every id: CopyId, it in layout.copies {
+      is_settled(layout, leaders.items, id) or to_check.has(it.approach.junction)
+    }
+
+    round = replace(edit to_check, Set()).keys()
+    for at, junction in round {
+      invariant leaders.items.size == layout.copies.size and stay_home(layout, leaders.items)
+      invariant are_grouped(layout, members.items, leaders.items)
+      invariant every id: CopyId, it in layout.copies {
+        is_settled(layout, leaders.items, id)
+          or to_check.has(it.approach.junction)
+          or round[at..].has(it.approach.junction)
+      }
+
+      spec before = leaders.items
       if members[junction].size > 1 and split(layout, members[junction], edit leaders) {
-        for lane in map.entries(junction) { to_check.add(map.end_of(lane.reversed())) }
+        to_check.extend(map.entries(junction).map(lane => map.end_of(lane.reversed())))
+        prove every id: CopyId, it in layout.copies {
+          if not round[at + 1..].has(it.approach.junction) {
+            is_settled(layout, leaders.items, id) or to_check.has(it.approach.junction)
+          }
+        } by {
+          a_split_unsettles_only_neighbors(city, layout, junction, before, leaders.items, id)
+        }
       }
     }
   }
@@ -84,16 +150,65 @@ fn find_leaders(
 
 // Regroups one junction's copies by where their exits lead. Returns whether any group split.
 fn split(layout: Layout, members: [CopyId], edit leaders: SideTable<CopyId, CopyId>) -> Bool {
-  var groups = Map<List<Exit>, CopyId>()
-  new_leaders = members.map(id => {
-    exits = layout.copies[id].exits.map(exit => Exit { ..exit, to: leaders[exit.to] })
-    groups.get_or_insert(exits, id)
-  })
+  claim leaders.items.size == old leaders.items.size
+  claim result or leaders.items == old leaders.items
+  claim every id: CopyId {
+    members.has(id) or leaders.items.get(Int(id)) == (old leaders.items).get(Int(id))
+  }
 
+  claim every id in members {
+    leaders.items.get(Int(id)) is some(leader)
+      and members.has(leader)
+      and are_alike(layout, old leaders.items, id, leader)
+  }
+
+  new_leaders = first_alike(layout, members, leaders)
   var has_split = false
   for index, id in members {
+    invariant leaders.items.size == old leaders.items.size
+    invariant has_split or leaders.items == old leaders.items
+    invariant every it: CopyId {
+      members.has(it) or leaders.items.get(Int(it)) == (old leaders.items).get(Int(it))
+    }
+
+    invariant every it in members[..index] {
+      leaders.items.get(Int(it)) is some(leader)
+        and members.has(leader)
+        and are_alike(layout, old leaders.items, it, leader)
+    }
+
     if replace(edit leaders[id], new_leaders[index]) != new_leaders[index] { has_split = true }
   }
 
   has_split
+}
+
+// For each of these copies, the first whose exits lead to the same groups.
+fn first_alike(
+  layout: Layout,
+  members: [CopyId],
+  leaders: SideTable<CopyId, CopyId>,
+) -> List<CopyId> {
+  claim result.size == members.size
+  claim every i, first in result {
+    members.has(first) and are_alike(layout, leaders.items, members[i], first)
+  }
+
+  var groups = Map<List<Exit>, CopyId>(), firsts = List<CopyId>()
+  for index, id in members {
+    invariant firsts.size == index
+    invariant every i, first in firsts {
+      members.has(first) and are_alike(layout, leaders.items, members[i], first)
+    }
+
+    invariant every key, first in groups {
+      members.has(first) and is_key_of(layout, leaders.items, key, first)
+    }
+
+    exits = layout.copies[id].exits.map(exit => Exit { ..exit, to: leaders[exit.to] })
+    prove is_key_of(layout, leaders.items, exits, id)
+    firsts.push(groups.get_or_insert(exits, id))
+  }
+
+  firsts
 }

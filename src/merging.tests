@@ -6,7 +6,7 @@ import ./tangled_maps { each_export, tangled_export }
 
 // Each copy's junction, in alphabetical order.
 fn junctions(city: City) -> Text {
-  simplify(city.map, copies.explore(city)).copies
+  simplify(city, copies.explore(city)).copies
     .map(it => city.map.junctions[it.approach.junction].name)
     .sorted()
     .join("")
@@ -54,7 +54,7 @@ fn legs_until_different(layout: Layout, a: CopyId, b: CopyId) -> Int? {
 // That number, for every two copies of a junction.
 fn differences(map: export.Export) -> List<Int?> {
   city = export.resolve(map)
-  layout = simplify(city.map, copies.explore(city))
+  layout = simplify(city, copies.explore(city))
   var found = List<Int?>()
   for a: CopyId, first in layout.copies {
     for b: CopyId, second in layout.copies {
