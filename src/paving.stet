@@ -2,29 +2,38 @@
 //
 // A lane that leads to several copies of a junction is laid once for each, and a pickup on it is
 // attached to all of them. So a car that only passes a pickup stays bound by its rules.
+part paving_proof
+
 import ./copies { CopyId, Exit, Layout }
 import ./export { City }
 import ./roads { Link, Piece, PointId, Roads, Stop }
 import ./streets { Lane, Meters, Place, StreetId, StreetMap }
 
 pub fn pave(city: City, layout: Layout) -> Roads {
-  var paver = Paver {}
-  for junction in layout.copies {
-    paver.roads.points.push(:junction(junction.approach.junction))
-  }
+  require every pickup in city.pickups { city.map.has_place(pickup.place) }
+  proved require layout.is_true_to(city)
+  claim has_only_legal_paths(city, result)
 
+  var paver = Paver(city, layout)
   paver.add_stops(city)
 
   for lane, to in layout.starts {
-    for passing in paver.passings(city.map, Exit { lane, to }) {
-      paver.join(passing.stop.depart, passing.point)
-    }
+    invariant paver.is_for(city, layout) and paver.is_ready()
+
+    paver.add_start(city.map, Exit { lane, to })
   }
 
   for id: CopyId, junction in layout.copies {
-    for exit in junction.exits { paver.add_exit(city.map, id, exit) }
+    invariant paver.is_for(city, layout) and paver.is_ready()
+
+    for exit in junction.exits {
+      invariant paver.is_for(city, layout) and paver.is_ready()
+
+      paver.add_exit(city.map, id, exit)
+    }
   }
 
+  proof paths_are_legal(city, layout, paver.roles, paver.roads)
   take paver.roads
 }
 
@@ -32,6 +41,9 @@ type Paver {
   roads: Roads = Roads {},
   stops: Map<StreetId, List<(Meters, Stop)>> = Map(),  // in order along the street
   laid: Map<Exit, List<Passing>> = Map(),
+  city: ProofOnly<City>,
+  layout: ProofOnly<Layout>,
+  roles: ProofOnly<List<Role>> = proof_only([]),  // one for each point
 }
 
 // A point at which one copy of a lane passes a stop.
@@ -40,13 +52,40 @@ data Passing { point: PointId, meters: Meters, stop: Stop }
 // The copies of junctions are the graph's first points.
 fn point_of(id: CopyId) -> PointId { PointId(Int(id)) }
 
+fn Paver.new(_city: City, layout: Layout) -> Paver {
+  claim result.is_for(_city, layout) and result.is_sound() and result.has_no_stops()
+
+  var paver = Paver { city: proof_only(_city), layout: proof_only(layout) }
+  for id: CopyId, junction in layout.copies {
+    invariant paver.roles.size == Int(id) and paver.roads.points.size == Int(id)
+    invariant every i in 0..Int(id) {
+      paver.roles[i] is :junction(it)
+        and Int(it) == i
+        and paver.roads.points[i] == :junction(layout.copies[i].approach.junction)
+    }
+
+    paver.roads.points.push(:junction(junction.approach.junction))
+    paver.roles = proof_only(paver.roles + [Role.junction(id)])
+  }
+
+  paver
+}
+
 // Pickups at the same place share a stop, so each is 0 meters from the others.
 fn Paver.add_stops(edit self, city: City) {
+  proved require identical(city, @city), @is_sound(), @has_no_stops()
+  proved require every pickup in city.pickups { city.map.has_place(pickup.place) }
+  claim @is_for(city, old @layout) and @is_ready()
+
   var by_place = Map<Place, Stop>()
   for pickup in city.pickups {
+    invariant @is_for(city, old @layout) and @is_sound() and @has_real_stops() and @laid.is_empty()
+
     place = pickup.place
     if not by_place.has(place) {
-      stop = Stop { depart: @add_point(place), arrive: @add_point(place) }
+      depart = @add_point(place, proof_only(:depart(place)))
+      arrive = @add_point(place, proof_only(:arrive(place)))
+      stop = Stop { depart, arrive }
       by_place[place] = stop
       @stops.get_or_insert(place.street, []).push((place.meters, stop))
     }
@@ -54,45 +93,113 @@ fn Paver.add_stops(edit self, city: City) {
     @roads.stops.push(by_place[place])
   }
 
-  for _, edit stops in @stops { stops.sort_by(((meters, _)) => meters) }
+  sort_along_streets(edit @stops)
+}
+
+fn sort_along_streets(edit by_street: Map<StreetId, List<(Meters, Stop)>>) {
+  claim every street, _ in old by_street { by_street.has(street) }
+  claim every street, stops in by_street {
+    are_sorted(stops)
+      and (old by_street).get(street) is some(before)
+      and is_permutation(stops, before)
+  }
+
+  for _, edit stops in by_street { stops.sort_by(((meters, _)) => meters) }
+}
+
+// Links each stop on a lane to the copy of that lane which is for cars that have just set off.
+fn Paver.add_start(edit self, map: StreetMap, exit: Exit) {
+  proved require map == @city.map, @is_ready(), @layout.is_safe(@city, exit)
+  claim @is_ready() and @extends(old self)
+
+  passings = @passings(map, exit)
+  spec before = self
+  for passing in passings {
+    invariant @is_sound() and @extends(before) and identical(@laid, before.laid)
+
+    @join(passing.stop.depart, passing.point)
+  }
+
+  proof it_stays_ready(before, self)
 }
 
 // Links a copy of a junction to the first stop on an exit, or else to the next junction.
 fn Paver.add_exit(edit self, map: StreetMap, from: CopyId, exit: Exit) {
+  proved require map == @city.map, @is_ready(), @layout.is_safe(@city, exit)
+  proved require @layout.copies.get(Int(from)) is some(junction) and junction.exits.has(exit)
+  claim @is_ready() and @extends(old self)
+
   (start, end) = ends_of(map, exit.lane)
   if @stops.has(exit.lane.street) {
     first = @passings(map, exit)[0]
+    spec before = self
     @link(point_of(from), first.point, Piece { lane: exit.lane, start, end: first.meters })
+    proof it_stays_ready(before, self)
   } else {
+    prove @roles.get(Int(exit.to)) == Role.junction(exit.to)
     @link(point_of(from), point_of(exit.to), Piece { lane: exit.lane, start, end })
+    proof it_stays_ready(old self, self)
   }
 }
 
 // The points at which an exit passes its street's stops, in the order that they're driven. The
 // first call lays the road from the first of them on.
 fn Paver.passings(edit self, map: StreetMap, exit: Exit) -> List<Passing> {
+  proved require map == @city.map, @is_ready(), @layout.is_safe(@city, exit)
+  claim @is_ready() and @extends(old self) and @laid.get(exit) == result
+
   if @laid.get(exit) is some(known) { return known }
 
-  lane = exit.lane
+  passings = @add_passings(exit)
+  @link_passings(map, exit, passings)
+  proof it_stays_ready(old self, self)
+  @laid[exit] = passings
+  passings
+}
+
+fn Paver.add_passings(edit self, exit: Exit) -> List<Passing> {
+  proved require @is_ready(), @layout.is_safe(@city, exit)
+  claim @is_sound() and @extends(old self) and identical(@laid, old @laid)
+  claim @stops.get(exit.lane.street) is some(all)
+    and are_passings(@city.map, @roles, all, exit, result)
+
+  street = exit.lane.street
+  stops = copy @stops[street]
   var passings = List<Passing>()
-  for (meters, stop) in copy @stops[lane.street] {
-    point = @add_point(Place { street: lane.street, meters })
+  for at, (meters, stop) in stops {
+    invariant @is_sound() and @extends(old self) and identical(@laid, old @laid)
+    invariant passings.size == at
+    invariant every i, it in passings {
+      (it.meters, it.stop) == stops[i]
+        and @roles.get(Int(it.point)) == Role.passing(exit, it.meters)
+    }
+
+    point = @add_point(Place { street, meters }, proof_only(:passing(exit, meters)))
     @join(point, stop.arrive)
     passings.push(Passing { point, meters, stop })
   }
 
-  if lane.direction is :backward { passings.reverse() }
+  if exit.lane.direction is :backward { passings.reverse() }
+  passings
+}
+
+// Links each point to the next, and the last to the junction ahead.
+fn Paver.link_passings(edit self, map: StreetMap, exit: Exit, passings: [Passing]) {
+  proved require map == @city.map, @is_sound(), @layout.is_safe(@city, exit)
+  proved require @stops.get(exit.lane.street) is some(stops)
+    and are_passings(map, @roles, stops, exit, passings)
+  claim @is_sound() and @extends(old self) and identical(@laid, old @laid)
+
   for index, passing in passings {
+    invariant @is_sound() and @extends(old self) and identical(@laid, old @laid)
+
     (to, end) = match passings.get(index + 1) {
       some(next) => (next.point, next.meters)
-      none => (point_of(exit.to), ends_of(map, lane).1)
+      none => (point_of(exit.to), ends_of(map, exit.lane).1)
     }
 
-    @link(passing.point, to, Piece { lane, start: passing.meters, end })
+    @link(passing.point, to, Piece { lane: exit.lane, start: passing.meters, end })
   }
-
-  @laid[exit] = passings
-  passings
 }
 
 // How far along its street a lane starts and ends.
@@ -103,16 +210,26 @@ fn ends_of(map: StreetMap, lane: Lane) -> (Meters, Meters) {
   }
 }
 
-fn Paver.add_point(edit self, place: Place) -> PointId {
+fn Paver.add_point(edit self, place: Place, role: ProofOnly<Role>) -> PointId {
+  proved require @is_sound(), is_point_for(@city, @layout, role, :on_street(place))
+  claim @is_sound() and @extends(old self) and @roles.get(Int(result)) == role
+
+  @roles = proof_only(@roles + [role])
   @roads.points.push(:on_street(place))
   PointId(@roads.points.size - 1)
 }
 
 fn Paver.link(edit self, from: PointId, to: PointId, piece: Piece) {
+  proved require @is_sound(), @allows(from, [piece], to)
+  claim @is_sound() and @extends(old self)
+
   @roads.links.push(Link { from, to, pieces: [piece] })
 }
 
 // Links two points at the same place.
 fn Paver.join(edit self, from: PointId, to: PointId) {
+  proved require @is_sound(), @allows(from, [], to)
+  claim @is_sound() and @extends(old self)
+
   @roads.links.push(Link { from, to, pieces: [] })
 }

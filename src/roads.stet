@@ -35,3 +35,22 @@ pub fn Link.extend(edit self, next: Link) {
   @pieces.extend(next.pieces)
   @to = next.to
 }
+
+// The rest are terms for claims.
+
+// What the route engine can find: some links that lead from one point to another.
+pub spec data GraphPath { from: PointId, links: List<Link>, to: PointId }
+
+pub spec fn Roads.is_path(self, from: PointId, links: [Link], to: PointId) -> Bool {
+  decreases links.size
+
+  link = links.first() else return from == to
+  @links.has(link) and link.from == from and @is_path(link.to, links[1..], to)
+}
+
+pub spec fn pieces_of(links: [Link]) -> [Piece] {
+  link = links.first() else return []
+  link.pieces + pieces_of(links[1..])
+}
+
+pub spec fn Roads.point(self, id: PointId) -> Point? { @points.get(Int(id)) }

@@ -1,7 +1,41 @@
 // What a legal route on the real map is. These are the terms of the claims about each step of the
 // conversion, and none of them is compiled into the program.
+part routes_proof
+
 import ./export { City }
-import ./streets { Lane }
+import ./roads { GraphPath, Piece, Point, Roads, pieces_of }
+import ./streets { Lane, StreetMap }
+
+// Every path through the graph, however long, stands for a legal drive between its two points.
+pub spec fn has_only_legal_paths(city: City, graph: Roads) -> Bool {
+  every path: GraphPath {
+    if graph.is_path(path.from, path.links, path.to) and not path.links.is_empty() {
+      graph.point(path.from) is some(from)
+        and graph.point(path.to) is some(to)
+        and is_legal_drive(city, from, pieces_of(path.links), to)
+    }
+  }
+}
+
+pub spec fn is_legal_drive(city: City, from: Point, pieces: [Piece], to: Point) -> Bool {
+  (pieces.is_empty() and from == to) or any trip: Trip {
+    is_legal_trip(city, from, trip, to)
+      and covers(city.map, pieces, trip.start, trip.lanes, trip.end)
+  }
+}
+
+// A route that may begin and end mid-street, so many meters from its first and last streets'
+// `from`.
+pub spec data Trip { start: Int, lanes: List<Lane>, end: Int }
+
+pub spec fn is_legal_trip(city: City, from: Point, trip: Trip, to: Point) -> Bool {
+  first = trip.lanes.first() else return false
+  is_legal(city, trip.lanes)
+    and is_start(city.map, from, first, trip.start)
+    and is_end(city.map, to, trip.lanes[trip.lanes.size - 1], trip.end)
+    and (trip.lanes.size > 1
+      or along(city.map, first, trip.start) <= along(city.map, first, trip.end))
+}
 
 pub spec data Route { lanes: List<Lane> }
 
@@ -19,4 +53,57 @@ pub spec fn may_enter(city: City, past: [Lane], lane: Lane) -> Bool {
   city.map.can_drive(lane)
     and (past.is_empty() or city.map.head(past[past.size - 1]) == city.map.tail(lane))
     and not city.rules.forbid(past, lane)
+}
+
+pub spec fn is_start(map: StreetMap, point: Point, lane: Lane, meters: Int) -> Bool {
+  match point {
+    :junction(junction) => map.tail(lane) == junction and meters == start_of(map, lane)
+    :on_street(place) => place.street == lane.street and place.meters == meters
+  }
+}
+
+pub spec fn is_end(map: StreetMap, point: Point, lane: Lane, meters: Int) -> Bool {
+  match point {
+    :junction(junction) => map.head(lane) == junction and meters == finish_of(map, lane)
+    :on_street(place) => place.street == lane.street and place.meters == meters
+  }
+}
+
+// Whether these pieces are the road that a trip drives, in order and with no gap or overlap.
+pub spec fn covers(map: StreetMap, pieces: [Piece], start: Int, lanes: [Lane], end: Int) -> Bool {
+  decreases pieces.size
+
+  piece = pieces.first() else return lanes.size == 1 and start == end
+  (goes_on(map, start, lanes, piece) and covers(map, pieces[1..], piece.end, lanes, end))
+    or (turns_off(map, start, lanes, piece)
+      and covers(map, pieces[1..], piece.end, lanes[1..], end))
+}
+
+pub spec fn goes_on(map: StreetMap, start: Int, lanes: [Lane], piece: Piece) -> Bool {
+  lanes.size > 0 and is_piece_of(map, lanes[0], start, piece)
+}
+
+pub spec fn turns_off(map: StreetMap, start: Int, lanes: [Lane], piece: Piece) -> Bool {
+  lanes.size > 1
+    and start == finish_of(map, lanes[0])
+    and is_piece_of(map, lanes[1], start_of(map, lanes[1]), piece)
+}
+
+pub spec fn is_piece_of(map: StreetMap, lane: Lane, start: Int, piece: Piece) -> Bool {
+  piece.lane == lane
+    and piece.start == start
+    and 0 <= along(map, lane, start) <= along(map, lane, piece.end) <= map.length(lane.street)
+}
+
+// How far a car has driven down a lane when it's at `meters` on the lane's street.
+pub spec fn along(map: StreetMap, lane: Lane, meters: Int) -> Int {
+  if lane.direction is :forward { meters } else { map.length(lane.street) - meters }
+}
+
+pub spec fn start_of(map: StreetMap, lane: Lane) -> Int {
+  if lane.direction is :forward { 0 } else { map.length(lane.street) }
+}
+
+pub spec fn finish_of(map: StreetMap, lane: Lane) -> Int {
+  if lane.direction is :forward { map.length(lane.street) } else { 0 }
 }

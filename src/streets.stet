@@ -61,6 +61,10 @@ pub fn StreetMap.is_drivable(self, lane: Lane) -> Bool {
   lane.direction is :forward or not lane.street.is_one_way
 }
 
+pub fn StreetMap.has_place(self, place: Place) -> Bool {
+  @streets.get(Int(place.street)) is some(street) and place.meters <= street.meters
+}
+
 // The lanes that lead out of a junction, before any turn rule is applied.
 pub fn StreetMap.exits(self, junction: JunctionId) -> List<Lane> {
   claim every lane: Lane {
@@ -111,4 +115,8 @@ spec fn tail_of(streets: [Street], lane: Lane) -> JunctionId? {
 pub spec fn StreetMap.head(self, lane: Lane) -> JunctionId? {
   street = @streets.get(Int(lane.street)) else return none
   if lane.direction is :forward { street.to } else { street.from }
+}
+
+pub spec fn StreetMap.length(self, id: StreetId) -> Int {
+  if @streets.get(Int(id)) is some(street) { Int(street.meters) } else { 0 }
 }
