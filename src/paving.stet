@@ -2,7 +2,7 @@
 //
 // A lane that leads to several copies of a junction is laid once for each, and a pickup on it is
 // attached to all of them. So a car that only passes a pickup stays bound by its rules.
-part paving_proof
+part paving_proof, paving_trips_proof
 
 import ./copies { CopyId, Exit, Layout }
 import ./export { City }
@@ -13,27 +13,15 @@ pub fn pave(city: City, layout: Layout) -> Roads {
   require every pickup in city.pickups { city.map.has_place(pickup.place) }
   proved require layout.is_true_to(city)
   claim has_only_legal_paths(city, result)
+  claim has_every_pickup(city, result) and has_every_legal_trip(city, result)
 
   var paver = Paver(city, layout)
   paver.add_stops(city)
-
-  for lane, to in layout.starts {
-    invariant paver.is_for(city, layout) and paver.is_ready()
-
-    paver.add_start(city.map, Exit { lane, to })
-  }
-
-  for id: CopyId, junction in layout.copies {
-    invariant paver.is_for(city, layout) and paver.is_ready()
-
-    for exit in junction.exits {
-      invariant paver.is_for(city, layout) and paver.is_ready()
-
-      paver.add_exit(city.map, id, exit)
-    }
-  }
+  paver.add_starts(city.map, layout)
+  paver.add_exits(city.map, layout)
 
   proof paths_are_legal(city, layout, paver.roles, paver.roads)
+  proof trips_have_paths(paver)
   take paver.roads
 }
 
@@ -75,11 +63,14 @@ fn Paver.new(_city: City, layout: Layout) -> Paver {
 fn Paver.add_stops(edit self, city: City) {
   proved require identical(city, @city), @is_sound(), @has_no_stops()
   proved require every pickup in city.pickups { city.map.has_place(pickup.place) }
-  claim @is_for(city, old @layout) and @is_ready()
+  claim @is_for(city, old @layout) and @is_ready() and @has_pickups()
 
   var by_place = Map<Place, Stop>()
-  for pickup in city.pickups {
+  for index, pickup in city.pickups {
     invariant @is_for(city, old @layout) and @is_sound() and @has_real_stops() and @laid.is_empty()
+    invariant every known, it in by_place { @has_stop(known, it) }
+    invariant @roads.stops.size == index
+    invariant every i, it in @roads.stops { by_place.get(city.pickups[i].place) == it }
 
     place = pickup.place
     if not by_place.has(place) {
@@ -107,15 +98,33 @@ fn sort_along_streets(edit by_street: Map<StreetId, List<(Meters, Stop)>>) {
   for _, edit stops in by_street { stops.sort_by(((meters, _)) => meters) }
 }
 
+fn Paver.add_starts(edit self, map: StreetMap, layout: Layout) {
+  proved require map == @city.map, identical(layout, @layout), layout.is_true_to(@city)
+  proved require @is_ready(), @has_pickups()
+  claim @is_for(old @city, layout) and @is_ready() and @has_pickups() and @has_starts()
+
+  for lane, to in layout.starts {
+    invariant @is_for(old @city, layout) and @is_ready() and @has_pickups()
+    invariant every it, start in layout.starts {
+      _rest.has(it) or @has_start(Exit { lane: it, to: start })
+    }
+
+    spec before = self
+    @add_start(map, Exit { lane, to })
+    proof nothing_laid_is_lost(before, self)
+  }
+}
+
 // Links each stop on a lane to the copy of that lane which is for cars that have just set off.
 fn Paver.add_start(edit self, map: StreetMap, exit: Exit) {
   proved require map == @city.map, @is_ready(), @layout.is_safe(@city, exit)
-  claim @is_ready() and @extends(old self)
+  claim @is_ready() and @extends(old self) and @has_start(exit)
 
   passings = @passings(map, exit)
   spec before = self
-  for passing in passings {
+  for index, passing in passings {
     invariant @is_sound() and @extends(before) and identical(@laid, before.laid)
+    invariant @joins_departures(passings[..index])
 
     @join(passing.stop.depart, passing.point)
   }
@@ -123,11 +132,31 @@ fn Paver.add_start(edit self, map: StreetMap, exit: Exit) {
   proof it_stays_ready(before, self)
 }
 
+fn Paver.add_exits(edit self, map: StreetMap, layout: Layout) {
+  proved require map == @city.map, identical(layout, @layout), layout.is_true_to(@city)
+  proved require @is_ready(), @has_pickups(), @has_starts()
+  claim @is_for(old @city, layout) and @is_finished()
+
+  for id: CopyId, junction in layout.copies {
+    invariant @is_for(old @city, layout) and @is_ready() and @has_pickups() and @has_starts()
+    invariant @has_exits(Int(id))
+
+    for index, exit in junction.exits {
+      invariant @is_for(old @city, layout) and @is_ready() and @has_pickups() and @has_starts()
+      invariant @has_exits(Int(id)) and every it in junction.exits[..index] { @has_exit(id, it) }
+
+      spec before = self
+      @add_exit(map, id, exit)
+      proof nothing_laid_is_lost(before, self)
+    }
+  }
+}
+
 // Links a copy of a junction to the first stop on an exit, or else to the next junction.
 fn Paver.add_exit(edit self, map: StreetMap, from: CopyId, exit: Exit) {
   proved require map == @city.map, @is_ready(), @layout.is_safe(@city, exit)
   proved require @layout.copies.get(Int(from)) is some(junction) and junction.exits.has(exit)
-  claim @is_ready() and @extends(old self)
+  claim @is_ready() and @extends(old self) and @has_exit(from, exit)
 
   (start, end) = ends_of(map, exit.lane)
   if @stops.has(exit.lane.street) {
@@ -162,13 +191,14 @@ fn Paver.add_passings(edit self, exit: Exit) -> List<Passing> {
   claim @is_sound() and @extends(old self) and identical(@laid, old @laid)
   claim @stops.get(exit.lane.street) is some(all)
     and are_passings(@city.map, @roles, all, exit, result)
+  claim @joins_arrivals(result)
 
   street = exit.lane.street
   stops = copy @stops[street]
   var passings = List<Passing>()
   for at, (meters, stop) in stops {
     invariant @is_sound() and @extends(old self) and identical(@laid, old @laid)
-    invariant passings.size == at
+    invariant passings.size == at and @joins_arrivals(passings)
     invariant every i, it in passings {
       (it.meters, it.stop) == stops[i]
         and @roles.get(Int(it.point)) == Role.passing(exit, it.meters)
@@ -189,9 +219,11 @@ fn Paver.link_passings(edit self, map: StreetMap, exit: Exit, passings: [Passing
   proved require @stops.get(exit.lane.street) is some(stops)
     and are_passings(map, @roles, stops, exit, passings)
   claim @is_sound() and @extends(old self) and identical(@laid, old @laid)
+  claim @leads_on(exit, passings, passings.size)
 
   for index, passing in passings {
     invariant @is_sound() and @extends(old self) and identical(@laid, old @laid)
+    invariant @leads_on(exit, passings, index)
 
     (to, end) = match passings.get(index + 1) {
       some(next) => (next.point, next.meters)
@@ -221,7 +253,7 @@ fn Paver.add_point(edit self, place: Place, role: ProofOnly<Role>) -> PointId {
 
 fn Paver.link(edit self, from: PointId, to: PointId, piece: Piece) {
   proved require @is_sound(), @allows(from, [piece], to)
-  claim @is_sound() and @extends(old self)
+  claim @is_sound() and @extends(old self) and @roads.links.has(Link { from, to, pieces: [piece] })
 
   @roads.links.push(Link { from, to, pieces: [piece] })
 }
@@ -229,7 +261,7 @@ fn Paver.link(edit self, from: PointId, to: PointId, piece: Piece) {
 // Links two points at the same place.
 fn Paver.join(edit self, from: PointId, to: PointId) {
   proved require @is_sound(), @allows(from, [], to)
-  claim @is_sound() and @extends(old self)
+  claim @is_sound() and @extends(old self) and @roads.links.has(joining(from, to))
 
   @roads.links.push(Link { from, to, pieces: [] })
 }

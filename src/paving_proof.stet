@@ -95,6 +95,7 @@ spec fn Paver.extends(self, before: Paver) -> Bool {
     and before.roles.size <= @roles.size
     and every i, role in before.roles { @roles[i] == role }
     and every link in before.roads.links { @roads.links.has(link) }
+    and every exit, passings in before.laid { @laid.get(exit) == passings }
 }
 
 spec fn is_stop_at(roles: [Role], stop: Stop, place: Place) -> Bool {
@@ -156,6 +157,8 @@ spec fn Paver.is_ready(self) -> Bool {
     and every exit, passings in @laid {
       @stops.get(exit.lane.street) is some(stops)
         and are_passings(@city.map, @roles, stops, exit, passings)
+        and @joins_arrivals(passings)
+        and @leads_on(exit, passings, passings.size)
     }
 }
 

@@ -3,7 +3,7 @@
 part routes_proof
 
 import ./export { City }
-import ./roads { GraphPath, Piece, Point, Roads, pieces_of }
+import ./roads { GraphPath, Link, Piece, Point, PointId, Roads, pieces_of }
 import ./streets { Lane, StreetMap }
 
 // Every path through the graph, however long, stands for a legal drive between its two points.
@@ -14,6 +14,37 @@ pub spec fn has_only_legal_paths(city: City, graph: Roads) -> Bool {
         and graph.point(path.to) is some(to)
         and is_legal_drive(city, from, pieces_of(path.links), to)
     }
+  }
+}
+
+// Every legal trip between two pickups, however long, has a path that covers just its road.
+pub spec fn has_every_legal_trip(city: City, graph: Roads) -> Bool {
+  graph.stops.size == city.pickups.size and every i, from in city.pickups {
+    every j, to in city.pickups {
+      every trip: Trip {
+        if is_legal_trip(city, :on_street(from.place), trip, :on_street(to.place)) {
+          has_trip(city.map, graph, graph.stops[i].depart, trip, graph.stops[j].arrive)
+        }
+      }
+    }
+  }
+}
+
+// Both of each pickup's points are at its place.
+pub spec fn has_every_pickup(city: City, graph: Roads) -> Bool {
+  graph.stops.size == city.pickups.size and every i, pickup in city.pickups {
+    graph.point(graph.stops[i].depart) == Point.on_street(pickup.place)
+      and graph.point(graph.stops[i].arrive) == Point.on_street(pickup.place)
+  }
+}
+
+pub spec fn has_trip(map: StreetMap, graph: Roads, from: PointId, trip: Trip, to: PointId) -> Bool {
+  opaque
+  any path: GraphPath {
+    path.from == from
+      and path.to == to
+      and graph.is_path(from, path.links, to)
+      and covers(map, pieces_of(path.links), trip.start, trip.lanes, trip.end)
   }
 }
 
