@@ -1,4 +1,6 @@
 // The plain graph, which has only points and one-way links.
+part roads_proof
+
 import ./streets { JunctionId, Lane, Meters, Place }
 
 pub data Roads {

@@ -6,6 +6,13 @@ import ./export { City }
 import ./roads { GraphPath, Link, Piece, Point, PointId, Roads, pieces_of }
 import ./streets { Lane, StreetMap }
 
+// What the spec promises of a graph.
+pub spec fn is_true_to(city: City, graph: Roads) -> Bool {
+  has_only_legal_paths(city, graph)
+    and has_every_legal_trip(city, graph)
+    and has_every_pickup(city, graph)
+}
+
 // Every path through the graph, however long, stands for a legal drive between its two points.
 pub spec fn has_only_legal_paths(city: City, graph: Roads) -> Bool {
   every path: GraphPath {
