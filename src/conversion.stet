@@ -6,11 +6,15 @@ import ./export { City }
 import ./merging
 import ./paving
 import ./roads { Roads }
+import ./routes
 import ./stranded { Stranded }
 
 pub data Conversion { roads: Roads, stranded: List<Stranded>, contradictions: List<Contradiction> }
 
 pub fn convert(city: City) -> Conversion {
+  // Every path in the graph is legal, and every legal trip between pickups has one.
+  claim routes.is_true_to(city, result.roads)
+
   explored = copies.explore(city)
   disputed = contradictions.find(city, explored)
   layout = merging.simplify(city, explored)

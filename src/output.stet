@@ -5,6 +5,7 @@ import ./contradictions { Contradiction }
 import ./conversion { Conversion }
 import ./export { City, Pickup }
 import ./roads { Link, Piece, Point, Stop }
+import ./routes
 import ./stranded { Reason, Stranded }
 import ./streets { Direction, Meters }
 
@@ -37,6 +38,9 @@ pub StrandedRecord is Json
 pub ContradictionRecord is Json
 
 pub fn write<E>(city: City, conversion: Conversion, add: fn([u8]) fails E) {
+  // No other graph is ever written. Turning it into JSON is only tested.
+  proved require routes.is_true_to(city, conversion.roads)
+
   roads = conversion.roads
   add("\{\n")
   write_list("points", roads.points, (id, point) => point_record(city, id, point), add)

@@ -26,7 +26,11 @@ pub data Piece { lane: Lane, start: Meters, end: Meters }
 
 pub fn Piece.meters(self) -> Meters { max(@start, @end) - min(@start, @end) }
 
-pub fn Link.meters(self) -> Int { @pieces.sum(piece => Int(piece.meters())) }
+pub fn Link.meters(self) -> Int {
+  claim result == meters_of(@pieces)
+
+  @pieces.sum(piece => Int(piece.meters()))
+}
 
 // Adds the link that comes next.
 pub fn Link.extend(edit self, next: Link) {
@@ -56,3 +60,7 @@ pub spec fn pieces_of(links: [Link]) -> [Piece] {
 }
 
 pub spec fn Roads.point(self, id: PointId) -> Point? { @points.get(Int(id)) }
+
+pub spec fn meters_of(pieces: [Piece]) -> Int {
+  pieces.sum(piece => max(Int(piece.end) - piece.start, Int(piece.start) - piece.end))
+}

@@ -1,6 +1,6 @@
 // What a legal route on the real map is. These are the terms of the claims about each step of the
 // conversion, and none of them is compiled into the program.
-part routes_proof
+part promises_proof, routes_proof
 
 import ./export { City }
 import ./roads { GraphPath, Link, Piece, Point, PointId, Roads, pieces_of }
