@@ -76,8 +76,6 @@ fn find_uneventful(graph: Roads) -> Onward {
 
   var onward = SideTable<PointId, Size?>.filled(graph.points, none)
   for index, link in graph.links {
-    invariant are_only_ways_out(graph, onward.items)
-
     id = link.from
     if graph.points[id] is :junction(_) and ways_in[id] == 1 and ways_out[id] == 1 {
       onward[id] = index
@@ -108,12 +106,8 @@ fn keep_a_point_on_each_ring(graph: Roads, edit onward: Onward) {
 
   var is_seen = SideTable<PointId, Bool>.filled(graph.points, false)
   for start: PointId, _ in graph.points {
-    invariant are_only_ways_out(graph, onward.items)
-
     var id = start
     while not is_seen[id] and onward[id] is some(index) {
-      invariant are_only_ways_out(graph, onward.items)
-
       is_seen[id] = true
       id = graph.links[index].to
       if id == start { onward[start] = none }
@@ -129,11 +123,9 @@ fn follow(graph: Roads, onward: Onward, first: Link) -> Link {
   var stretch = copy first
   spec var rest = GraphPath { from: first.to, links: [], to: first.to }
   while onward[stretch.to] is some(index) {
-    invariant stretch.from == first.from
     invariant is_uneventful(graph, onward.items, rest) and add_up_to(first, rest, stretch)
 
     next = graph.links[index]
-    prove pieces_of([next]) == next.pieces
     proof roads.paths_join(graph, rest.from, rest.links, rest.to, [next], next.to)
     spec rest = GraphPath { from: rest.from, links: rest.links + [next], to: next.to }
     stretch.extend(next)

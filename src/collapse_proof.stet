@@ -105,11 +105,6 @@ proof fn collapsing_keeps_the_routes(city: City, graph: Roads, ids: Numbering, c
     }
   } by {
     a_new_path_was_there(graph, ids, collapsed, path.from, path.links, path.to)
-    unfold graph.leads(
-      ids.old_ids[Int(path.from)],
-      pieces_of(path.links),
-      ids.old_ids[Int(path.to)],
-    )
   }
 
   prove every i, from in city.pickups {
@@ -166,8 +161,6 @@ proof fn a_new_path_was_there(
         pieces_of(links[1..]),
         ids.old_ids[Int(to)],
       )
-    } else {
-      prove pieces_of(links) == new.pieces and to == new.to
     }
   }
 }
@@ -176,13 +169,11 @@ proof fn a_stretch_leads_on(graph: Roads, onward: [Size?], first: Link, stretch:
   require graph.links.has(first), is_stretch(graph, onward, first, stretch)
   claim graph.leads(first.from, stretch.pieces, stretch.to)
 
-  unfold is_stretch(graph, onward, first, stretch)
   prove every rest: GraphPath {
     if is_uneventful(graph, onward, rest) and add_up_to(first, rest, stretch) {
       graph.leads(first.from, stretch.pieces, stretch.to)
     }
   } by {
-    prove pieces_of([first]) == first.pieces
     roads.paths_join(graph, first.from, [first], first.to, rest.links, rest.to)
   }
 }
@@ -207,7 +198,6 @@ proof fn a_trip_is_kept(
 
   claim has_trip(map, collapsed, from, trip, to)
 
-  unfold has_trip(map, graph, start, trip, end)
   prove every path: GraphPath {
     if graph.is_path(start, path.links, end)
         and covers(map, pieces_of(path.links), trip.start, trip.lanes, trip.end) {
@@ -215,8 +205,6 @@ proof fn a_trip_is_kept(
     }
   } by {
     an_old_path_is_kept(graph, ids, collapsed, from, path.links, to)
-    unfold collapsed.leads(from, pieces_of(path.links), to)
-    unfold has_trip(map, collapsed, from, trip, to)
   }
 }
 
@@ -284,8 +272,6 @@ proof fn there_is_no_way_off(
     and pieces_of(links) == pieces_of(skipped.links) + pieces_of(links[count..])
 
   if count == 0 { return }
-  prove links.size > 0 and links[0] == skipped.links[0]
   spec rest = GraphPath { from: links[0].to, links: skipped.links[1..], to: skipped.to }
   there_is_no_way_off(graph, onward, rest, links[1..], end)
-  prove links[1..][count - 1..] == links[count..]
 }

@@ -33,6 +33,7 @@ pub fn explore(city: City) -> Layout {
 
   var done = 0
   while done < found.size {
+    // Every exit so far is an open turn, and the copies that are done have all of theirs.
     invariant is_explored_up_to(city, found.entry_list(), done)
 
     approach = copy found.key_at(done)

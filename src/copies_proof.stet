@@ -128,14 +128,6 @@ proof fn an_exit_keeps_the_routes(city: City, layout: Layout, from: JunctionCopy
   claim city.map.tail(exit.lane) == from.approach.junction and layout.is_safe(city, exit)
   claim if from.approach.under_way.is_empty() { layout.misses_nothing(city, exit) }
 
-  spec to = layout.copies[exit.to].approach
-  unfold is_turn(city, from.approach, exit.lane, to)
-  turns.advancing_keeps_track(city.rules, from.approach.under_way, [], exit.lane, to.under_way)
-  prove may_enter(city, [], exit.lane)
-  prove every rest: Route {
-    is_legal(city, [exit.lane] + rest.lanes) == may_drive(city, [exit.lane], rest.lanes)
-  }
-
   prove every rest: Route {
     if layout.opens(exit.to, rest.lanes) { may_drive(city, [exit.lane], rest.lanes) }
   } by {
@@ -173,7 +165,6 @@ proof fn open_routes_are_legal(
   if exits.first_where(it => it.lane == route[0] and layout.opens(it.to, route[1..]))
       is some(exit) {
     spec next = layout.copies[exit.to].approach
-    unfold is_turn(city, here, exit.lane, next)
     turns.advancing_keeps_track(city.rules, here.under_way, past, exit.lane, next.under_way)
     open_routes_are_legal(city, layout, exit.to, past + [exit.lane], route[1..])
   }
@@ -198,13 +189,10 @@ proof fn legal_routes_are_open(
 
   if route.size == 0 { return }
   spec exits = layout.copies[at].exits
+
+  // The turn breaks no rule, so it was open when this copy was explored.
   turns.only_breaking_is_closed(city.rules, here.under_way, past, route[0])
-  prove is_open(city, here, route[0])
-  unfold has_every_turn(city, here, exits)
   if exits.first_where(it => it.lane == route[0]) is some(exit) {
-    spec next = layout.copies[exit.to].approach
-    unfold is_turn(city, here, exit.lane, next)
-    turns.advancing_keeps_track(city.rules, here.under_way, past, exit.lane, next.under_way)
     legal_routes_are_open(city, layout, exit.to, past + [exit.lane], route[1..])
   }
 }

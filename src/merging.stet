@@ -16,7 +16,6 @@ pub fn simplify(city: City, layout: Layout) -> Layout {
   var kept = List<CopyId>(), new_ids = SideTable<CopyId, CopyId?>.filled(layout.copies, none)
   for id: CopyId, _ in layout.copies {
     invariant are_numbered(leaders.items, new_ids.items, kept)
-    invariant every earlier in kept { Int(earlier) < Int(id) }
 
     if is_used[id] and leaders[id] == id {
       new_ids[id] = CopyId(kept.size)
@@ -165,16 +164,9 @@ fn split(layout: Layout, members: [CopyId], edit leaders: SideTable<CopyId, Copy
   new_leaders = first_alike(layout, members, leaders)
   var has_split = false
   for index, id in members {
-    invariant leaders.items.size == old leaders.items.size
     invariant has_split or leaders.items == old leaders.items
     invariant every it: CopyId {
       members.has(it) or leaders.items.get(Int(it)) == (old leaders.items).get(Int(it))
-    }
-
-    invariant every it in members[..index] {
-      leaders.items.get(Int(it)) is some(leader)
-        and members.has(leader)
-        and are_alike(layout, old leaders.items, it, leader)
     }
 
     if replace(edit leaders[id], new_leaders[index]) != new_leaders[index] { has_split = true }
@@ -195,18 +187,12 @@ fn first_alike(
   }
 
   var groups = Map<List<Exit>, CopyId>(), firsts = List<CopyId>()
-  for index, id in members {
-    invariant firsts.size == index
-    invariant every i, first in firsts {
-      members.has(first) and are_alike(layout, leaders.items, members[i], first)
-    }
-
+  for id in members {
     invariant every key, first in groups {
       members.has(first) and is_key_of(layout, leaders.items, key, first)
     }
 
     exits = layout.copies[id].exits.map(exit => Exit { ..exit, to: leaders[exit.to] })
-    prove is_key_of(layout, leaders.items, exits, id)
     firsts.push(groups.get_or_insert(exits, id))
   }
 

@@ -45,13 +45,6 @@ fn Paver.new(_city: City, layout: Layout) -> Paver {
 
   var paver = Paver { city: proof_only(_city), layout: proof_only(layout) }
   for id: CopyId, junction in layout.copies {
-    invariant paver.roles.size == Int(id) and paver.roads.points.size == Int(id)
-    invariant every i in 0..Int(id) {
-      paver.roles[i] is :junction(it)
-        and Int(it) == i
-        and paver.roads.points[i] == :junction(layout.copies[i].approach.junction)
-    }
-
     paver.roads.points.push(:junction(junction.approach.junction))
     paver.roles = proof_only(paver.roles + [Role.junction(id)])
   }
@@ -105,9 +98,6 @@ fn Paver.add_starts(edit self, map: StreetMap, layout: Layout) {
 
   for lane, to in layout.starts {
     invariant @is_for(old @city, layout) and @is_ready() and @has_pickups()
-    invariant every it, start in layout.starts {
-      _rest.has(it) or @has_start(Exit { lane: it, to: start })
-    }
 
     spec before = self
     @add_start(map, Exit { lane, to })
@@ -122,14 +112,11 @@ fn Paver.add_start(edit self, map: StreetMap, exit: Exit) {
 
   passings = @passings(map, exit)
   spec before = self
-  for index, passing in passings {
+  for passing in passings {
     invariant @is_sound() and @extends(before) and identical(@laid, before.laid)
-    invariant @joins_departures(passings[..index])
 
     @join(passing.stop.depart, passing.point)
   }
-
-  proof it_stays_ready(before, self)
 }
 
 fn Paver.add_exits(edit self, map: StreetMap, layout: Layout) {
@@ -138,9 +125,6 @@ fn Paver.add_exits(edit self, map: StreetMap, layout: Layout) {
   claim @is_for(old @city, layout) and @is_finished()
 
   for id: CopyId, junction in layout.copies {
-    invariant @is_for(old @city, layout) and @is_ready() and @has_pickups() and @has_starts()
-    invariant @has_exits(Int(id))
-
     for index, exit in junction.exits {
       invariant @is_for(old @city, layout) and @is_ready() and @has_pickups() and @has_starts()
       invariant @has_exits(Int(id)) and every it in junction.exits[..index] { @has_exit(id, it) }
@@ -161,13 +145,9 @@ fn Paver.add_exit(edit self, map: StreetMap, from: CopyId, exit: Exit) {
   (start, end) = ends_of(map, exit.lane)
   if @stops.has(exit.lane.street) {
     first = @passings(map, exit)[0]
-    spec before = self
     @link(point_of(from), first.point, Piece { lane: exit.lane, start, end: first.meters })
-    proof it_stays_ready(before, self)
   } else {
-    prove @roles.get(Int(exit.to)) == Role.junction(exit.to)
     @link(point_of(from), point_of(exit.to), Piece { lane: exit.lane, start, end })
-    proof it_stays_ready(old self, self)
   }
 }
 
@@ -181,7 +161,6 @@ fn Paver.passings(edit self, map: StreetMap, exit: Exit) -> List<Passing> {
 
   passings = @add_passings(exit)
   @link_passings(map, exit, passings)
-  proof it_stays_ready(old self, self)
   @laid[exit] = passings
   passings
 }
@@ -222,9 +201,6 @@ fn Paver.link_passings(edit self, map: StreetMap, exit: Exit, passings: [Passing
   claim @leads_on(exit, passings, passings.size)
 
   for index, passing in passings {
-    invariant @is_sound() and @extends(old self) and identical(@laid, old @laid)
-    invariant @leads_on(exit, passings, index)
-
     (to, end) = match passings.get(index + 1) {
       some(next) => (next.point, next.meters)
       none => (point_of(exit.to), ends_of(map, exit.lane).1)

@@ -162,14 +162,6 @@ spec fn Paver.is_ready(self) -> Bool {
     }
 }
 
-proof fn it_stays_ready(before: Paver, after: Paver) {
-  require before.is_ready(),
-    after.is_sound(),
-    after.extends(before),
-    identical(after.laid, before.laid)
-  claim after.is_ready()
-}
-
 proof fn paths_are_legal(city: City, layout: Layout, roles: [Role], graph: Roads) {
   require layout.is_true_to(city), are_sound(city, layout, roles, graph.points, graph.links)
   claim has_only_legal_paths(city, graph)
@@ -203,16 +195,13 @@ proof fn a_path_is_legal(
 
   spec map = city.map
   spec link = links[0]
-  a_link_is_allowed(city, layout, roles, graph, link)
   if roles[Int(from)] is :depart(_) and links.size > 1 {
     a_path_is_legal(city, layout, roles, graph, link.to, links[1..], to)
-    prove pieces_of(links) == pieces_of(links[1..])
   }
 
   if roles[Int(from)] is :passing(exit, meters) {
     a_path_follows_exits(city, layout, roles, graph, exit, meters, from, links, to)
     spec rest = routes.Route { lanes: lanes_entered(roles, links) }
-    prove is_legal(city, [exit.lane] + rest.lanes)
     spec trip = Trip {
       start: meters,
       lanes: [exit.lane] + rest.lanes,
@@ -233,17 +222,14 @@ proof fn a_path_is_legal(
         it => goes_along(map, it, start_of(map, it.lane), link.pieces, roles[Int(link.to)])
       ) is some(exit) {
     spec piece = link.pieces[0]
-    prove layout.is_safe(city, exit) and is_start(map, graph.points[from], exit.lane, piece.start)
     a_path_follows_exits(city, layout, roles, graph, exit, piece.end, link.to, links[1..], to)
     spec rest = routes.Route { lanes: lanes_entered(roles, links[1..]) }
-    prove is_legal(city, [exit.lane] + rest.lanes)
     spec trip = Trip {
       start: piece.start,
       lanes: [exit.lane] + rest.lanes,
       end: last_meters(piece.end, links[1..]),
     }
 
-    prove pieces_of(links) == [piece] + pieces_of(links[1..])
     routes.a_trip_shows_a_drive_is_legal(
       city,
       graph.points[from],
@@ -305,27 +291,21 @@ proof fn a_path_follows_exits(
     and is_end(city.map, point, route[route.size - 1], last_meters(start, links))
 
   spec map = city.map
-  if links.size == 0 {
-    unfold are_sound(city, layout, roles, graph.points, graph.links)
-    return
-  }
+  if links.size == 0 { return }
 
   spec link = links[0]
   a_link_is_allowed(city, layout, roles, graph, link)
   if link.pieces.is_empty() {
     a_path_follows_exits(city, layout, roles, graph, exit, start, link.to, links[1..], to)
-    prove pieces_of(links) == pieces_of(links[1..])
     return
   }
 
   spec piece = link.pieces[0]
-  prove pieces_of(links)[0] == piece and pieces_of(links)[1..] == pieces_of(links[1..])
   if roles[Int(from)] is :junction(id) {
     if layout.copies[id].exits.first_where(
       it => goes_along(map, it, start_of(map, it.lane), link.pieces, roles[Int(link.to)])
     ) is some(next) {
       a_path_follows_exits(city, layout, roles, graph, next, piece.end, link.to, links[1..], to)
-      prove route[1..] == [next.lane] + lanes_entered(roles, links[1..])
     }
   } else {
     a_path_follows_exits(city, layout, roles, graph, exit, piece.end, link.to, links[1..], to)

@@ -118,9 +118,6 @@ proof fn trips_have_paths(paver: Paver) {
 
   spec city = paver.city
   spec stops = paver.roads.stops
-  prove has_every_pickup(city, paver.roads) by {
-    unfold are_sound(city, paver.layout, paver.roles, paver.roads.points, paver.roads.links)
-  }
 
   prove every i, from in city.pickups {
     every j, to in city.pickups {
@@ -150,12 +147,8 @@ proof fn from_a_pickup(
   claim has_trip(paver.city.map, paver.roads, first.depart, trip, stop.arrive)
 
   spec lane = trip.lanes[0]
-  prove paver.city.map.can_drive(lane)
-  prove paver.layout.starts.has(lane)
   spec exit = Exit { lane, to: paver.layout.starts[lane] }
   spec rest = Route { lanes: trip.lanes[1..] }
-  prove trip.lanes == [lane] + rest.lanes
-  prove paver.layout.opens(exit.to, rest.lanes) and paver.has_start(exit)
   spec passings = paver.laid[exit]
   if passings.find_where(it => it.meters == origin.meters and it.stop == first) is some(index) {
     if rest.lanes.size > 0 {
@@ -164,7 +157,6 @@ proof fn from_a_pickup(
     } else if passings.find_where(it => it.meters == place.meters and it.stop == stop)
         is some(last) {
       to_a_stop(paver, exit, index, last)
-      prove trip.lanes == [exit.lane]
     }
 
     routes.a_link_leads_into_a_trip(
@@ -195,7 +187,6 @@ proof fn from_a_junction(paver: Paver, id: CopyId, lanes: [Lane], place: Place, 
     it => it.lane == rest[0] and paver.layout.opens(it.to, rest[1..])
   ) is some(exit) {
     prove paver.has_exit(id, exit)
-    unfold paver.has_exit(id, exit)
     spec link = paver.first_link(id, exit)
     spec onward = Trip { start: link.pieces[0].end, lanes: rest, end: place.meters }
     if rest.size > 1 {
@@ -206,7 +197,6 @@ proof fn from_a_junction(paver: Paver, id: CopyId, lanes: [Lane], place: Place, 
     } else if paver.laid[exit].find_where(it => it.meters == place.meters and it.stop == stop)
         is some(last) {
       to_a_stop(paver, exit, 0, last)
-      prove rest == [exit.lane]
     }
 
     routes.a_link_leads_into_a_trip(map, paver.roads, link, trip, onward, stop.arrive)

@@ -1,5 +1,5 @@
-// What the terms in routes.stet mean for a driver and for a fare. These don't share the wording of
-// those terms, so a slip there would make one of them false.
+// What the terms in routes.stet mean for a driver and for a fare. They're worded apart from those
+// terms, to catch a slip there.
 part of routes
 
 import ./roads { meters_of }
@@ -41,7 +41,6 @@ pub proof fn no_route_has_a_banned_turn(city: City, route: [Lane], ban: Rule, at
 
   spec last = at + ban.lanes.size - 1
   each_turn_is_allowed(city, [], route, last)
-  prove (route[..last] + [route[last]])[at..] == route[at..last + 1]
 }
 
 // A driver who has begun a mandatory turn, or come to a barrier, takes no other way on.
@@ -59,7 +58,6 @@ pub proof fn no_route_leaves_a_mandatory_turn(
   }
 
   each_turn_is_allowed(city, [], route, at + driven)
-  prove route[..at + driven][at..] == route[at..at + driven]
 }
 
 // A route is only illegal if one of its turns is.
@@ -77,7 +75,6 @@ proof fn the_rest_may_be_driven(city: City, route: [Lane], from: Int) {
 
   if from == route.size { return }
   the_rest_may_be_driven(city, route, from + 1)
-  prove route[..from] + [route[from]] == route[..from + 1]
 }
 
 proof fn each_turn_is_allowed(city: City, past: [Lane], route: [Lane], at: Int) {
@@ -87,7 +84,6 @@ proof fn each_turn_is_allowed(city: City, past: [Lane], route: [Lane], at: Int) 
 
   if at == 0 { return }
   each_turn_is_allowed(city, past + [route[0]], route[1..], at - 1)
-  prove past + [route[0]] + route[1..][..at - 1] == past + route[..at]
 }
 
 proof fn links_add_up(links: [Link]) {

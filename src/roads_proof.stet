@@ -50,8 +50,6 @@ pub proof fn leading_is_transitive(
   require graph.leads(from, first, middle), graph.leads(middle, second, to)
   claim graph.leads(from, first + second, to)
 
-  unfold graph.leads(from, first, middle)
-  unfold graph.leads(middle, second, to)
   prove every a: GraphPath {
     every b: GraphPath {
       if graph.is_path(from, a.links, middle)

@@ -17,8 +17,6 @@ pub proof fn a_trip_shows_a_drive_is_legal(
   if trip.lanes.size == 1 {
     pieces_go_forward(city.map, pieces, trip.start, trip.lanes, trip.end)
   }
-
-  prove is_legal_trip(city, from, trip, to)
 }
 
 proof fn pieces_go_forward(map: StreetMap, pieces: [Piece], start: Int, lanes: [Lane], end: Int) {

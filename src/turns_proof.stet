@@ -50,7 +50,6 @@ pub proof fn turns_follow_the_rules(
   claim (rules.turn(under_way, lane) is none) == rules.forbid(route, lane)
   claim if rules.turn(under_way, lane) is some(next) { rules.sums_up(next, route + [lane]) }
 
-  only_breaking_is_closed(rules, under_way, route, lane)
   if rules.turn(under_way, lane) is some(next) {
     advancing_keeps_track(rules, under_way, route, lane, next)
   }
