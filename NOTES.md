@@ -23,6 +23,7 @@
    or the wrong way down a one-way street.
 2. Every legal route between two pickups is in the graph, with the same length in meters.
 3. Every link leads back to the real streets that it covers, in order, and is as long as they are.
+   It begins and ends where its points say.
 4. A turn that restrictions disagree about stays closed, and they're reported together.
 5. A junction is copied only where the way that a car came changes where it may go.
 6. Every stranded pickup is listed, and a car can drive between any two that aren't.

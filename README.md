@@ -49,18 +49,35 @@ them, and a link may lead back to its own point.
 
 ## What's proved and what's tested
 
-Proved:
-- The decision about each turn. However long a car's route has been, a turn is refused exactly if
-  it breaks one of the rules. So a banned turn stays closed even if it's also mandatory.
-- Joining two links keeps their streets in order, and adds up their meters.
+The proofs start from the export once its names have been looked up, with its restrictions, barriers
+and bends as one list of rules. They end at the graph that's handed to the JSON writer.
+[src/routes.stet](src/routes.stet) has their terms, and the files named `*_proof.stet` their steps.
+
+Proved, for every map and for routes of any length, through copying, merging, attaching pickups and
+collapsing:
+- Every route in the graph is legal. It never goes the wrong way down a one-way street, drives all
+  of a ban, or leaves a mandatory turn or a barrier by another way. So a disputed turn stays closed.
+- Every legal route between two pickups is in the graph, from one's `depart` to the other's `arrive`.
+- A route's links list just the road that it drives, in order, and add up to its length in meters.
+  The claim doesn't count the laps of a loop street of 0 meters, which is only tested.
+- Every link begins and ends where its points say, and a pickup's points are at its place.
 - The command changes no file unless its check of the export has passed.
 
-The rest is only tested, including making the rules from the export and the graph from those
-decisions:
-- On thousands of small random maps, every route of up to five streets in the graph is legal by a
-  slow model, and the routes between pickups are exactly the model's, with the same streets and
-  meters. The same maps test that no two copies of a junction are alike, that every disputed turn is
-  reported, and that pickups that aren't stranded can all reach each other.
-- On a city of 89,000 streets, the shortest distances from three pickups to all the others match a
-  separate search of the export.
-- After a simulated kill, power cut or disk failure, `--out` holds the old graph or the new one.
+The claims about the graph are about runs that finish. These are checked on every run instead, and
+a failure would stop the command before it wrote anything: that each pickup lies on its street, that
+no dropped copy of a junction is still needed, and that every index is in range.
+
+Only tested:
+- **Reading the export, making the rules from it and writing the JSON.** On random maps of up to 20
+  streets, with restrictions of up to 12, the written graph is compared with a slow model that reads
+  only the export. That covers routes of any length, with their streets and meters and where each
+  point is. On maps of up to 7 streets, the routes of up to 5 are also listed and compared one by one.
+- **Contradictions.** On the same maps, every field of every report is the model's.
+- **Stranded pickups.** The list and its reasons are the model's, for one of the best networks if
+  several tie. On the small maps, the other pickups can all reach each other.
+- **That the graph is no larger than it needs to be.** No two copies of a junction are alike, no
+  uneventful junction is left, and just the road that no car can get to is left out.
+- **A large map.** On a city of 89,000 streets, the built program's shortest distances from three
+  pickups to all the others match a separate search of the export.
+- **Saving.** After a simulated kill, power cut or disk failure, `--out` holds the old graph or the
+  new one.
