@@ -37,3 +37,14 @@ test "a car can't turn around at a pickup to get past a ban" {
   ])
   expect distance(city, 0, 1) == 200
 }
+
+test "a mandatory U-turn at a bend stays closed to every car if it's disputed, or past a dispute" {
+  no_right_turn = restriction("q", :ban, "VA AO", "A")
+  u_turn = restriction("r", :mandatory, "WA AX AX", "A")
+  ban = restriction("s", :ban, each("WA AX AX", "WA AX"), "A")
+  city =
+    city_of("W>A V>A A>O A-X X-B", [no_right_turn, u_turn, ban], pickups: [("VA", 100), ("AO", 0)])
+
+  // The car turns around at the dead end B, and not at the bend X.
+  expect distance(city, 0, 1) == 400
+}
