@@ -1,11 +1,11 @@
 // Compares the JSON that's written for random maps with the model in traffic_law.tests.
 import ./document { Document, document_for }
 import ./export { Export, PickupRecord }
-import ./model_car { Car, Move, cars_leaving, drivable_legs, move_along }
+import ./model_car { Car, Move, all_cars, cars_leaving, drivable_legs, move_along }
 import ./output { LinkRecord, PieceRecord, PointRecord }
 import ./random_maps { longest_restriction, random_export }
 import ./tangled_maps { each_export }
-import ./traffic_law { Leg, legal_routes, legal_turns, legs_of, named_next }
+import ./traffic_law { Leg, is_bend, is_u_turn, legal_routes, legal_turns, legs_of, named_next }
 
 const most_legs = longest_restriction + 1
 
@@ -321,5 +321,50 @@ test "no more pickups are stranded than the best circuit misses" (seed: u64) {
     }))
 
     expect document.stranded.size <= document.pickups.size - passed
+  }
+}
+
+// Each place where the graph lets a car turn around, as the piece that it arrives by.
+fn Document.u_turns(self) -> List<PieceRecord> {
+  var arriving = List<PieceRecord>()
+  for link in @links.filter(link => not link.streets.is_empty()) {
+    for index, piece in link.streets {
+      onward = match link.streets.get(index + 1) {
+        some(next) => [next]
+        none => @roads_from(link.to).map(next => next.streets[0])
+      }
+
+      if onward.any(it => it.street == piece.street and it.direction != piece.direction) {
+        arriving.push(piece)
+      }
+    }
+  }
+
+  arriving
+}
+
+// The legs after which a restriction makes some car turn around, and it does.
+fn forced_u_turns(map: Export) -> List<Leg> {
+  var forced = List<Leg>()
+  for car in all_cars(map) {
+    turn = legal_turns(map, car.recent).first_where(leg => is_u_turn(car.leg(), leg)) else continue
+    if map.restrictions.any(
+      it => it.kind is :mandatory and named_next(map, it, car.recent).has(turn)
+    ) {
+      forced.push(car.leg())
+    }
+  }
+
+  forced
+}
+
+test "the graph turns around at a bend only where some car is really made to" (seed: u64) {
+  map = each_export(seed)
+  forced = forced_u_turns(map)
+  for piece in document_for(map).u_turns() {
+    for leg in drivable_legs(map) {
+      is_piece = leg.street.id == piece.street and leg.is_forward == (piece.direction is :forward)
+      if is_piece and is_bend(map, leg.end()) { expect forced.has(leg) }
+    }
   }
 }

@@ -58,15 +58,19 @@ pub fn named_next(map: Export, restriction: RestrictionRecord, route: [Leg]) -> 
 // The legs that a car may drive next, after a route of at least one.
 pub fn legal_turns(map: Export, route: [Leg]) -> List<Leg> {
   last = route[route.size - 1]
-  var turns = legs_from(map, last.end())
-  is_bend = turns.size == 2 and turns.all(leg => not leg.street.one_way)
-  turns.retain(leg => not leg.is_wrong_way())
-
-  if map.barriers.any(name => name == last.end()) {
-    turns.retain(leg => is_u_turn(last, leg))
-  } else if is_bend and not has_mandatory_u_turn(map, last) {
+  var turns = signed_turns(map, route)
+  if is_bend(map, last.end()) and not has_mandatory_u_turn(map, last) {
     turns.retain(leg => not is_u_turn(last, leg))
   }
+
+  turns
+}
+
+// The same, by just the one-way streets, the barriers and the restrictions.
+fn signed_turns(map: Export, route: [Leg]) -> List<Leg> {
+  last = route[route.size - 1]
+  var turns = legs_from(map, last.end()).filter(leg => not leg.is_wrong_way())
+  if has_barrier(map, last.end()) { turns.retain(leg => is_u_turn(last, leg)) }
 
   for restriction in map.restrictions {
     for named in named_next(map, restriction, route) {
@@ -77,16 +81,33 @@ pub fn legal_turns(map: Export, route: [Leg]) -> List<Leg> {
   turns
 }
 
+fn has_barrier(map: Export, junction: Str) -> Bool { map.barriers.any(name => name == junction) }
+
+pub fn is_bend(map: Export, junction: Str) -> Bool {
+  legs = legs_from(map, junction)
+  legs.size == 2 and legs.all(leg => not leg.street.one_way) and not has_barrier(map, junction)
+}
+
+// Whether a car can follow some mandatory restriction through a U-turn at the end of this leg.
 fn has_mandatory_u_turn(map: Export, from: Leg) -> Bool {
   for restriction in map.restrictions.filter(it => it.kind is :mandatory) {
     legs = legs_of(map, restriction)
-    if legs[0].is_wrong_way() { continue }
     for i in 1..legs.size {
-      if legs[i - 1] == from and is_u_turn(from, legs[i]) { return true }
+      if legs[i - 1] == from and is_u_turn(from, legs[i]) and obeys_signs(map, legs[..i + 1]) {
+        return true
+      }
     }
   }
 
   false
+}
+
+fn obeys_signs(map: Export, route: [Leg]) -> Bool {
+  for i in 1..route.size {
+    if not signed_turns(map, route[..i]).has(route[i]) { return false }
+  }
+
+  not route[0].is_wrong_way()
 }
 
 // Every legal route of 1 to `most_legs` legs that begins on one of these streets.
