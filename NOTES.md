@@ -37,7 +37,7 @@
 - A restriction that no car could come under, such as one that begins the wrong way down a one-way
   street, has no effect and isn't reported.
 - A mandatory U-turn at a bend lets every car that arrives by that street turn around there,
-  provided that some car could come under its restriction.
+  provided that a car on the restriction's first street can follow it through that U-turn.
 - A restriction can't name a two-way street that starts and ends at the same junction, since that
   doesn't say which way around is meant. The street has to be split.
 - These are mistakes in the export too: an unknown field, a blank name, an id or a barrier that's

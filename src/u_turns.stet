@@ -1,16 +1,22 @@
 // The rules that come from the map and not from a restriction. At a barrier a car can only turn
 // around, and at a bend it can't.
 import ./streets { JunctionId, Lane, StreetMap }
-import ./turns { Rule, Rules }
+import ./turns { Progress, Rule, Rules }
 
 // The export's restrictions have to be in `rules` already.
 pub fn add_rules(edit rules: Rules, map: StreetMap, barriers: Set<JunctionId>) {
+  for junction in barriers {
+    for lane in map.entries(junction) {
+      rules.add(Rule { kind: :barrier, lanes: [lane, lane.reversed()] })
+    }
+  }
+
+  // This comes after the barriers, since one may stop a car before its mandatory U-turn.
   required = required_u_turns(rules, map)
   for junction: JunctionId, _ in map.junctions {
+    if barriers.has(junction) or not is_bend(map, junction) { continue }
     for lane in map.entries(junction) {
-      if barriers.has(junction) {
-        rules.add(Rule { kind: :barrier, lanes: [lane, lane.reversed()] })
-      } else if is_bend(map, junction) and not required.has(lane) {
+      if not required.has(lane) {
         rules.add(Rule { kind: :ban, lanes: [lane, lane.reversed()] })
       }
     }
@@ -22,16 +28,36 @@ fn is_bend(map: StreetMap, junction: JunctionId) -> Bool {
   junction.lanes.size == 2 and junction.lanes.all(lane => not lane.street.is_one_way)
 }
 
-// The lanes at whose end a restriction makes cars turn around. One that begins the wrong way down a
-// one-way street applies to no car, so it doesn't count.
+// The lanes at whose end a restriction makes cars turn around. A U-turn that's disputed, or that no
+// car can follow the restriction to, doesn't count.
 fn required_u_turns(rules: Rules, map: StreetMap) -> Set<Lane> {
   var required = Set<Lane>()
   for rule in rules.list {
-    if rule.kind is not :mandatory or not map.is_drivable(rule.lanes[0]) { continue }
-    for i in 1..rule.lanes.size {
-      if rule.lanes[i] == rule.lanes[i - 1].reversed() { required.add(rule.lanes[i - 1]) }
+    if rule.kind is :mandatory and not u_turns_in(rule.lanes).is_empty() {
+      required.extend(u_turns_in(rule.lanes[..count_open(rules, map, rule.lanes)]))
     }
   }
 
   required
+}
+
+// The lanes at whose end a route turns around.
+fn u_turns_in(route: [Lane]) -> List<Lane> {
+  var found = List<Lane>()
+  for i in 1..route.size {
+    if route[i] == route[i - 1].reversed() { found.push(route[i - 1]) }
+  }
+
+  found
+}
+
+// How many of a route's lanes a car can drive, if it sets off on the first.
+fn count_open(rules: Rules, map: StreetMap, route: [Lane]) -> Size {
+  var under_way = List<Progress>()
+  for driven, lane in route {
+    if not map.is_drivable(lane) { return driven }
+    under_way = rules.turn(under_way, lane) else return driven
+  }
+
+  route.size
 }
