@@ -65,6 +65,14 @@ test "the graph never overwrites its export" with scenarios {
   })
 }
 
+test "the graph doesn't overwrite an export that came by standard input" with scenarios {
+  with_tool(() => {
+    expect run_command("--out town.json", input: town)
+      == CommandResult { exit_code: 2, stderr: "plain-roads: --out names the export itself\n" }
+    expect read_file("town.json") == town
+  })
+}
+
 test "whatever fails, the saved graph is the old one or the new one" with scenarios {
   with_tool(() => check_all_or_nothing("town.json --out graph.json"))
 }
