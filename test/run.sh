@@ -22,6 +22,25 @@ echo '{"streets": [{"id": "a", "from": "A", "to": "B", "meters": 5}]}' > town.js
 expect_exit 0 "$PROGRAM" town.json --out graph.json
 expect_text graph.json '"meters":5'
 
+# However the export gets in, and whichever of its names --out has, the export is kept.
+cp town.json original.json
+ln -s town.json symbolic.json
+ln town.json hard.json
+for command in \
+  '"$PROGRAM" town.json' \
+  '"$PROGRAM" symbolic.json' \
+  '"$PROGRAM" /dev/stdin < town.json' \
+  '"$PROGRAM" < town.json' \
+  '"$PROGRAM" 0<> town.json' \
+  'cat town.json | "$PROGRAM"' \
+  'cat town.json | "$PROGRAM" /dev/stdin'
+do
+  for name in town.json "$PWD/town.json" symbolic.json hard.json; do
+    expect_exit 2 sh -c "$command"' --out "$1"' sh "$name"
+    cmp "$name" original.json
+  done
+done
+
 expect_exit 2 "$PROGRAM" missing
 expect_text err 'no such file or folder'
 
