@@ -49,4 +49,4 @@
 - A junction is collapsed if it has one way in and one way out, unless cars turn around there.
 - Stranded pickups stay in the graph, with whatever routes they have.
 - Pickups at the same place share their points.
-- `--out` can't name the export.
+- `--out` can't name the export, even one that's piped in, or a file with exactly the same bytes.

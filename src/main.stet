@@ -29,6 +29,14 @@ fn would_overwrite_export(options: Options) -> Bool {
     and io.is_same_file(input.path(), out.path())
 }
 
+// An export that came through a pipe has no name to compare, so this goes by its bytes.
+fn holds_export(path: Path, source: [u8]) -> Bool {
+  io.stat(path) is some(stat)
+    and stat.kind is :file
+    and stat.size == source.size
+    and io.read(path) == source
+}
+
 fn read_city(options: Options) -> export.City {
   source = {
     if would_overwrite_export(options) { fail Failure.same_file }
@@ -37,7 +45,13 @@ fn read_city(options: Options) -> export.City {
     fail Failure.unreadable(e)
   }
 
-  export.parse(source) catch mistakes { fail Failure.bad_export(mistakes) }
+  city = export.parse(source) catch mistakes { fail Failure.bad_export(mistakes) }
+  if options.out is some(out) {
+    is_export = holds_export(out.path(), source) catch e { fail Failure.unwritten(e) }
+    if is_export { fail Failure.same_file }
+  }
+
+  city
 }
 
 fn run(options: Options) {

@@ -1,5 +1,5 @@
 // These tests run the real main on a simulated machine.
-import server/scenarios { CommandResult, check_all_or_nothing, read_file, run_command }
+import server/scenarios { CommandResult, check_all_or_nothing, read_file, run_command, write_file }
 
 const town = `{"streets": [{"id": "a", "from": "A", "to": "B", "meters": 5, "one_way": true}]}`
 
@@ -70,6 +70,22 @@ test "the graph doesn't overwrite an export that came by standard input" with sc
     expect run_command("--out town.json", input: town)
       == CommandResult { exit_code: 2, stderr: "plain-roads: --out names the export itself\n" }
     expect read_file("town.json") == town
+  })
+}
+
+test "--out replaces a file that's only as long as the export" with scenarios {
+  with_tool(() => {
+    write_file("graph.json", town.replace("5", "6"))
+    expect run_command("--out graph.json", input: town) == CommandResult {}
+    expect read_file("graph.json") == town_graph
+  })
+}
+
+test "an empty export is a mistake, even if --out is empty too" with scenarios {
+  with_tool(() => {
+    write_file("graph.json", "")
+    expect run_command("--out graph.json")
+      == CommandResult { exit_code: 1, stderr: "plain-roads: must be JSON, but is empty\n" }
   })
 }
 
