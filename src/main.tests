@@ -1,5 +1,7 @@
 // These tests run the real main on a simulated machine.
-import server/scenarios { CommandResult, check_all_or_nothing, read_file, run_command, write_file }
+import server/scenarios {
+  CommandResult, check_all_or_nothing, main_host, read_file, run_command, write_file,
+}
 
 const town = `{"streets": [{"id": "a", "from": "A", "to": "B", "meters": 5, "one_way": true}]}`
 
@@ -53,6 +55,16 @@ test "a file that can't be read exits with 2, and one that can't be written with
     expect run_command("town.json --out x/graph.json") == CommandResult {
       exit_code: 3,
       stderr: "plain-roads: couldn't write the graph: \"x/graph.json\": no such file or folder\n",
+    }
+  })
+}
+
+test "an --out that can't even be looked up exits with 3" with scenarios {
+  with_tool(() => {
+    main_host().edit_disk(disk => { disk.denied = ["locked"] })
+    expect run_command("town.json --out locked/graph.json") == CommandResult {
+      exit_code: 3,
+      stderr: "plain-roads: couldn't write the graph: \"locked/graph.json\": access is denied\n",
     }
   })
 }
