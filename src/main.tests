@@ -69,6 +69,18 @@ test "an --out that can't even be looked up exits with 3" with scenarios {
   })
 }
 
+test "whatever is wrong with a path, the exit code says which file is at fault" with scenarios {
+  with_tool(() => {
+    main_host().edit_disk(disk => { disk.denied = ["locked"] })
+    path = each("missing/x", "locked/x", "town.json/x", ".", "x".repeat(300))
+    expect run_command("{path} --out graph.json").exit_code == 2
+    expect run_command("{path} --out {path}").exit_code == 2
+    expect run_command("--out {path}", input: town).exit_code == 3
+    expect run_command("town.json --out {path}").exit_code == 3
+    expect read_file("graph.json") == "the last good graph"
+  })
+}
+
 test "the graph never overwrites its export" with scenarios {
   with_tool(() => {
     expect run_command("town.json --out ./town.json")
