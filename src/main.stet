@@ -23,34 +23,26 @@ type Failure = bad_export(export.Mistakes) | unreadable(io.Error) | unwritten(io
 // Prints one line on standard error, with any control characters escaped.
 fn tell(message: Str) { Log.line("plain-roads: {system.unquoted_line(message)}") }
 
-fn would_overwrite_export(options: Options) -> Bool {
-  options.export is some(input)
-    and options.out is some(out)
-    and io.is_same_file(input.path(), out.path())
-}
+// `source` is what was read as the export.
+fn would_overwrite_export(options: Options, source: [u8]) -> Bool {
+  out = options.out else return false
+  if options.export is some(input) and io.is_same_file(input.path(), out.path()) { return true }
 
-// An export that came through a pipe has no name to compare, so this goes by its bytes.
-fn holds_export(path: Path, source: [u8]) -> Bool {
-  io.stat(path) is some(stat)
+  // An export that came through a pipe has no name to compare, so this goes by its bytes.
+  io.stat(out.path()) is some(stat)
     and stat.kind is :file
     and stat.size == source.size
-    and io.read(path) == source
+    and io.read(out.path()) == source
 }
 
 fn read_city(options: Options) -> export.City {
-  source = {
-    if would_overwrite_export(options) { fail Failure.same_file }
-    io.reader_or_stdin(options.export?.path()).read_all()
-  } catch io.Error(e) {
+  source = io.reader_or_stdin(options.export?.path()).read_all() catch e {
     fail Failure.unreadable(e)
   }
 
   city = export.parse(source) catch mistakes { fail Failure.bad_export(mistakes) }
-  if options.out is some(out) {
-    is_export = holds_export(out.path(), source) catch e { fail Failure.unwritten(e) }
-    if is_export { fail Failure.same_file }
-  }
-
+  is_refused = would_overwrite_export(options, source) catch e { fail Failure.unwritten(e) }
+  if is_refused { fail Failure.same_file }
   city
 }
 
