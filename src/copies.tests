@@ -41,6 +41,12 @@ test "a restriction that no car can come under doesn't let cars turn around at a
   expect exits_at(city_of("A-X B-X A>W", [wrong_way]), "X") == ["AX BX", "BX", "AX"]
 }
 
+test "nor does one whose cars are stopped on the way, by a one-way street or a barrier" {
+  u_turn = restriction("r", :mandatory, "VW AW AX AX", "W")
+  expect exits_at(city_of("V>W A>W A-X B-X", [u_turn]), "X") == ["AX BX", "BX", "AX"]
+  expect exits_at(city_of("V>W A-W A-X B-X", [u_turn], barriers: "W"), "X") == ["AX BX", "BX", "AX"]
+}
+
 test "a car can turn around where a two-way street meets a one-way one" {
   expect exits_at(city_of("A-X B>X"), "X") == ["AX"]
 }

@@ -48,6 +48,18 @@ test "a mistake in the export exits with 1, and leaves the old graph" with scena
   })
 }
 
+test "several mistakes are all listed, and leave the old graph too" with scenarios {
+  with_tool(() => {
+    result = run_command("--out graph.json", input: `{"streets": [], "barriers": ["X", "Y"]}`)
+    expect result.exit_code == 1
+    expect result.stderr.lines() == [
+      `plain-roads: barrier "X": there's no junction "X"`,
+      `plain-roads: barrier "Y": there's no junction "Y"`,
+    ]
+    expect read_file("graph.json") == "the last good graph"
+  })
+}
+
 test "a file that can't be read exits with 2, and one that can't be written with 3" with scenarios {
   with_tool(() => {
     expect run_command("x")
