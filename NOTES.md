@@ -17,6 +17,14 @@
   network, and every pickup is stranded.
 - **What does a mandatory turn over several streets require?** As in OpenStreetMap, a car that
   drives the first street has to follow all the rest.
+- **Who may take a mandatory U-turn at a bend?** We let every car that arrives by that street,
+  provided that a car on the restriction's first street can follow it through that U-turn. If only
+  the cars under the restriction could, a route that began just before the bend could be illegal.
+- **Should a dispute that lies behind another be reported?** We report only those that a car can
+  drive up to. If two turns of one mandatory restriction are banned, the second is reported once the
+  first is mended.
+- **Should a bend be collapsed if several copies of a junction lead into it?** We keep it as a
+  point. Collapsing it would save a point and a link, but list the streets after it once per copy.
 
 ## Rules that must always hold
 1. The engine never sends a driver through a banned turn, past a mandatory one, through a barrier,
@@ -34,10 +42,8 @@
   one-way street. There's one report for each street and direction that cars arrive by.
 - No other turn opens in place of a disputed one, so a car that arrives that way can't go on.
 - A dispute with a ban over several streets closes the turn only to cars that the ban applies to.
-- A restriction that no car could come under, such as one that begins the wrong way down a one-way
-  street, has no effect and isn't reported.
-- A mandatory U-turn at a bend lets every car that arrives by that street turn around there,
-  provided that a car on the restriction's first street can follow it through that U-turn.
+- A restriction that begins the wrong way down a one-way street has no effect and isn't reported.
+  Any other counts, even on road that's left out of the graph.
 - A restriction can't name a two-way street that starts and ends at the same junction, since that
   doesn't say which way around is meant. The street has to be split.
 - These are mistakes in the export too: an unknown field, a blank name, an id or a barrier that's
@@ -50,3 +56,4 @@
 - Stranded pickups stay in the graph, with whatever routes they have.
 - Pickups at the same place share their points.
 - `--out` can't name the export, even one that's piped in, or a file with exactly the same bytes.
+- A run that's killed as it saves may leave a hidden file beside `--out`. The next save removes it.

@@ -11,7 +11,8 @@ pickup points.
 With no export named it reads standard input, and without `--out` it prints the graph. In the
 example, the U-turn through the gap is banned, so the drive from the hotel to the station is 285 m,
 turning around at a gate, and not 125 m. The depot is stranded behind that gate. A city of 2 million
-streets takes about 7 s and 1.4 GB.
+streets takes about 8 s and 1.4 GB. A restriction that goes around one loop again and again costs
+memory by the square of its length, about 1 GB for 8,000 laps.
 
 | Exit code | Meaning |
 |-|-|
@@ -19,6 +20,7 @@ streets takes about 7 s and 1.4 GB.
 | 1 | The export has mistakes, which standard error lists. Nothing was written |
 | 2 | The command line is wrong, or the export can't be read |
 | 3 | The graph couldn't be written |
+| 141 | The graph was being printed to a pipe, whose reader stopped early |
 
 ## The export
 
@@ -75,9 +77,9 @@ Only tested:
 - **Contradictions.** On the same maps, every field of every report is the model's.
 - **Stranded pickups.** The list and its reasons are the model's, for one of the best networks if
   several tie. On the small maps, the other pickups can all reach each other.
-- **That the graph is no larger than it needs to be.** No two copies of a junction are alike, no
-  uneventful junction is left, and just the road that no car can get to is left out.
+- **The graph's size.** No two copies of a junction are alike, and just the road that no car can get
+  to is left out. A junction with one link in and one out is left only on a ring or to turn around.
 - **A large map.** On a city of 89,000 streets, the built program's shortest distances from three
   pickups to all the others match a separate search of the export.
 - **Saving.** After a simulated kill, power cut or disk failure, `--out` holds the old graph or the
-  new one.
+  new one. It never replaces the export, whether that's named, redirected or piped in.
