@@ -24,15 +24,20 @@ memory by the square of its length, about 1 GB for 8,000 laps.
 
 ## The export
 
-One JSON object with these lists, of which only `streets` is required. Ids and junction names are
+One JSON object with these fields, of which only `streets` is required. Ids and junction names are
 strings, and meters are whole numbers. See [the example](examples/divided_road.json).
 
 | List | Each item |
 |-|-|
 | `streets` | `id`, `from`, `to`, `meters`, and optionally `one_way`. A street runs from one junction to the next, and streets meet where they name the same junction |
 | `barriers` | The name of a junction that no car can pass through. A car can turn around there |
+| `turnarounds` | The name of a junction where a car may turn around, unless a restriction or a one-way street forbids it |
 | `restrictions` | `id`, `kind`, two or more `streets` in driving order, and `at`, the junction between the first two. A `"ban"` forbids driving all of them in a row. `"mandatory"` makes a car that drives the first follow the rest. For a U-turn, name the same street twice |
 | `pickups` | `id`, `street`, and `meters` from that street's `from` |
+
+| Setting | Values |
+|-|-|
+| `u_turns` | `"junctions"`, the default, lets a car turn around at any junction but a bend. `"listed"` lets it only at a dead end. Under both, it also may at a turnaround or a barrier, and where a mandatory restriction makes cars do so |
 
 ## The graph
 

@@ -3,9 +3,11 @@ import ./document { Document, document_for }
 import ./export { Export, PickupRecord }
 import ./model_car { Car, Move, all_cars, cars_leaving, drivable_legs, move_along }
 import ./output { LinkRecord, PieceRecord, PointRecord }
-import ./random_maps { longest_restriction, random_export }
+import ./random_maps { each_small_export, longest_restriction }
 import ./tangled_maps { each_export }
-import ./traffic_law { Leg, is_bend, is_u_turn, legal_routes, legal_turns, legs_of, named_next }
+import ./traffic_law {
+  Leg, is_u_turn, legal_routes, legal_turns, legs_of, may_turn_around, named_next,
+}
 
 const most_legs = longest_restriction + 1
 
@@ -82,7 +84,7 @@ fn Document.extended(self, take trip: Trip, link: LinkRecord) -> Trip {
 }
 
 test "the graph's trips are exactly the legal ones, by the same streets and meters" (seed: u64) {
-  map = random_export(seed)
+  map = each_small_export(seed)
   document = document_for(map)
   var trips = Set<Trip>()
   for from in document.pickups {
@@ -99,7 +101,7 @@ test "the graph's trips are exactly the legal ones, by the same streets and mete
 }
 
 test "a route from any point of the graph is legal" (seed: u64) {
-  map = random_export(seed)
+  map = each_small_export(seed)
   document = document_for(map)
   legal = Set.of(
     legal_routes(map, map.streets, most_legs)
@@ -264,7 +266,7 @@ test "a junction with one way in and one way out is left only on a ring or to tu
 test "a turn is reported if it's required but illegal, with the restrictions that require it" (
   seed: u64,
 ) {
-  map = random_export(seed)
+  map = each_small_export(seed)
   reports = document_for(map).contradictions
   var disputed = Set<(Text, Text, Text)>()
   for route in legal_routes(map, map.streets, longest_restriction - 1) {
@@ -302,7 +304,7 @@ fn Document.reached_from(self, start: Int) -> Set<Int> {
 }
 
 test "a car can drive between any two pickups that aren't stranded" (seed: u64) {
-  document = document_for(random_export(seed))
+  document = document_for(each_small_export(seed))
   served = document.pickups.filter(stop => not document.stranded.any(it => it.pickup == stop.id))
   for from in served {
     reached = document.reached_from(from.depart)
@@ -311,7 +313,7 @@ test "a car can drive between any two pickups that aren't stranded" (seed: u64) 
 }
 
 test "no more pickups are stranded than the best circuit misses" (seed: u64) {
-  document = document_for(random_export(seed))
+  document = document_for(each_small_export(seed))
   reached = document.points.map(point => document.reached_from(point.id))
   for point in document.points.filter(point => reached[point.id].has(point.id)) {
     passed = document.pickups.count(stop => document.links.any(link => {
@@ -358,13 +360,13 @@ fn forced_u_turns(map: Export) -> List<Leg> {
   forced
 }
 
-test "the graph turns around at a bend only where some car is really made to" (seed: u64) {
+test "the graph turns around only where cars may, or where some car is really made to" (seed: u64) {
   map = each_export(seed)
   forced = forced_u_turns(map)
   for piece in document_for(map).u_turns() {
     for leg in drivable_legs(map) {
       is_piece = leg.street.id == piece.street and leg.is_forward == (piece.direction is :forward)
-      if is_piece and is_bend(map, leg.end()) { expect forced.has(leg) }
+      if is_piece and not may_turn_around(map, leg) { expect forced.has(leg) }
     }
   }
 }

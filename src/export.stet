@@ -2,7 +2,7 @@
 import json { Json }
 import ./streets { JunctionId, Lane, Meters, Place, Street, StreetId, StreetMap }
 import ./turns { Rule, Rules }
-import ./u_turns
+import ./u_turns { Policy }
 
 // A blank name is probably missing data, and would join streets that don't meet.
 pub type Name = Text where not it.is_blank(), "can't be blank"
@@ -12,6 +12,8 @@ pub data Export {
   barriers: List<Name> = [],  // junctions that no car can pass through
   restrictions: List<RestrictionRecord> = [],
   pickups: List<PickupRecord> = [],
+  u_turns: u_turns.Setting = :junctions,
+  turnarounds: List<Name> = [],  // junctions where a car may turn around, under either setting
 }
 
 pub data StreetRecord { id: Name, from: Name, to: Name, meters: Meters, one_way: Bool = false }
@@ -39,9 +41,15 @@ pub fn parse(source: [u8]) -> City {
 }
 
 pub fn resolve(export: Export) -> City {
-  var resolver = Resolver {}
+  var resolver = Resolver { policy: Policy { setting: export.u_turns } }
   resolver.add_each("street", export.streets, it => it.id, (edit r, it) => r.add_street(it))
   resolver.add_each("barrier", export.barriers, it => it, (edit r, it) => r.add_barrier(it))
+  resolver.add_each(
+    "turnaround",
+    export.turnarounds,
+    it => it,
+    (edit r, it) => r.add_turnaround(it),
+  )
   resolver.add_each(
     "restriction",
     export.restrictions,
@@ -52,7 +60,7 @@ pub fn resolve(export: Export) -> City {
   if not resolver.mistakes.is_empty() { fail Mistakes { messages: resolver.mistakes } }
 
   var city = take resolver.city
-  u_turns.add_rules(edit city.rules, city.map, resolver.barriers)
+  u_turns.add_rules(edit city.rules, city.map, resolver.policy)
   city
 }
 
@@ -60,7 +68,7 @@ type Resolver {
   city: City = City {},
   junction_ids: Map<Text, JunctionId> = Map(),
   street_ids: Map<Text, StreetId> = Map(),
-  barriers: Set<JunctionId> = Set(),
+  policy: Policy,
   mistakes: List<Text> = [],
 }
 
@@ -108,7 +116,9 @@ fn Resolver.add_junction(edit self, name: Str) -> JunctionId {
   id
 }
 
-fn Resolver.add_barrier(edit self, name: Str) { @barriers.add(@junction_named(name)) }
+fn Resolver.add_barrier(edit self, name: Str) { @policy.barriers.add(@junction_named(name)) }
+
+fn Resolver.add_turnaround(edit self, name: Str) { @policy.turnarounds.add(@junction_named(name)) }
 
 fn Resolver.add_restriction(edit self, record: RestrictionRecord) {
   if record.streets.size < 2 { fail Mistake { reason: "it needs at least two streets" } }

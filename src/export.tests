@@ -78,3 +78,21 @@ test "a pickup has to be on a street" {
     ],
   }
 }
+
+test "a turnaround has to be at a junction, and is listed once" {
+  expect city_of("A-B", barriers: "A Y", turnarounds: "A X A") fails Mistakes {
+    messages: [
+      `barrier "Y": there's no junction "Y"`,
+      `turnaround "X": there's no junction "X"`,
+      `turnaround "A": it's listed twice`,
+    ],
+  }
+}
+
+test "`u_turns` has just two values" {
+  expect mistakes_in(`{"streets": [], "u_turns": ` + each(`"junctions"`, `"listed"`) + "}") == []
+
+  value = each(`"never"`, `"Listed"`, `""`, "true", "null")
+  mistakes = mistakes_in(`{"streets": [], "u_turns": ` + value + "}")
+  expect mistakes.size == 1 and mistakes[0].starts_with(`"u_turns": `)
+}

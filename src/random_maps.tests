@@ -35,6 +35,21 @@ pub fn random_export(seed: u64) -> Export {
   map
 }
 
+// Runs the test that calls it on a map as it is, and again with the fields that a city may add.
+pub fn each_law(take map: Export, seed: u64) -> Export {
+  if each(true, false) { return map }
+
+  var rng = random.new(~seed)
+  if rng.below(3) > 0 { map.u_turns = :listed }
+  for _ in 0..rng.below(3) {
+    map.turnarounds.push_unique(any_street(edit rng, map.streets).to)
+  }
+
+  map
+}
+
+pub fn each_small_export(seed: u64) -> Export { each_law(random_export(seed), seed) }
+
 fn any_street(edit rng: random.Rng, streets: [StreetRecord]) -> StreetRecord {
   streets[rng.below(streets.size)]
 }

@@ -1,5 +1,6 @@
 // A short way to write small exports in tests.
 import ./export { City, Export, PickupRecord, RestrictionKind, RestrictionRecord, StreetRecord }
+import ./u_turns { Setting }
 
 // Each word is a street of 100 meters: "A-B" is two-way, and "A>B" is one-way. Both are called AB.
 pub fn sketch(streets: Str) -> Export {
@@ -23,10 +24,14 @@ pub fn city_of(
   restrictions: [RestrictionRecord] = [],
   barriers: Str = "",
   pickups: [(Str, u32)] = [],
+  u_turns: Setting = :junctions,
+  turnarounds: Str = "",
 ) -> City {
   export.resolve(Export {
     ..sketch(streets),
     barriers: barriers.words().map(word => copy word),
+    u_turns,
+    turnarounds: turnarounds.words().map(word => copy word),
     restrictions: copy restrictions,
     pickups: pickups.map(((street, meters)) => PickupRecord {
       id: "{street}{meters}",

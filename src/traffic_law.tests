@@ -59,7 +59,7 @@ pub fn named_next(map: Export, restriction: RestrictionRecord, route: [Leg]) -> 
 pub fn legal_turns(map: Export, route: [Leg]) -> List<Leg> {
   last = route[route.size - 1]
   var turns = signed_turns(map, route)
-  if is_bend(map, last.end()) and not has_mandatory_u_turn(map, last) {
+  if not may_turn_around(map, last) and not has_mandatory_u_turn(map, last) {
     turns.retain(leg => not is_u_turn(last, leg))
   }
 
@@ -83,9 +83,15 @@ fn signed_turns(map: Export, route: [Leg]) -> List<Leg> {
 
 fn has_barrier(map: Export, junction: Str) -> Bool { map.barriers.any(name => name == junction) }
 
-pub fn is_bend(map: Export, junction: Str) -> Bool {
-  legs = legs_from(map, junction)
-  legs.size == 2 and legs.all(leg => not leg.street.one_way) and not has_barrier(map, junction)
+// Whether the export lets a car turn around after this leg, with no restriction to make it.
+pub fn may_turn_around(map: Export, from: Leg) -> Bool {
+  if has_barrier(map, from.end()) or map.turnarounds.any(name => name == from.end()) { return true }
+
+  legs = legs_from(map, from.end())
+  match map.u_turns {
+    :junctions => legs.size != 2 or legs.any(leg => leg.street.one_way)
+    :listed => legs.all(leg => leg.is_wrong_way() or is_u_turn(from, leg))
+  }
 }
 
 // Whether a car can follow some mandatory restriction through a U-turn at the end of this leg.

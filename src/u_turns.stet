@@ -1,11 +1,23 @@
 // The rules that come from the map and not from a restriction. At a barrier a car can only turn
-// around, and at a bend it can't.
+// around, and at some other junctions it can't.
 import ./streets { JunctionId, Lane, StreetMap }
 import ./turns { Progress, Rule, Rules }
 
+// What the export says about turning around, apart from its restrictions.
+pub data Policy {
+  setting: Setting,
+  barriers: Set<JunctionId> = Set(),
+  turnarounds: Set<JunctionId> = Set(),
+}
+
+// Where a car may turn around, besides at barriers and turnarounds.
+pub type Setting =
+  | junctions  // anywhere but at a bend
+  | listed     // only at a dead end
+
 // The export's restrictions have to be in `rules` already.
-pub fn add_rules(edit rules: Rules, map: StreetMap, barriers: Set<JunctionId>) {
-  for junction in barriers {
+pub fn add_rules(edit rules: Rules, map: StreetMap, policy: Policy) {
+  for junction in policy.barriers {
     for lane in map.entries(junction) {
       rules.add(Rule { kind: :barrier, lanes: [lane, lane.reversed()] })
     }
@@ -14,14 +26,24 @@ pub fn add_rules(edit rules: Rules, map: StreetMap, barriers: Set<JunctionId>) {
   // This comes after the barriers, since one may stop a car before its mandatory U-turn.
   required = required_u_turns(rules, map)
   for junction: JunctionId, _ in map.junctions {
-    if barriers.has(junction) or not is_bend(map, junction) { continue }
+    if policy.allows_u_turns(map, junction) { continue }
     for lane in map.entries(junction) {
-      if not required.has(lane) {
+      if map.is_drivable(lane.reversed()) and not required.has(lane) {
         rules.add(Rule { kind: :ban, lanes: [lane, lane.reversed()] })
       }
     }
   }
 }
+
+fn Policy.allows_u_turns(self, map: StreetMap, junction: JunctionId) -> Bool {
+  @barriers.has(junction) or @turnarounds.has(junction) or match @setting {
+    :junctions => not is_bend(map, junction)
+    :listed => is_dead_end(map, junction)
+  }
+}
+
+// Whether there's just one way out, so that a car that came by that street can only go back.
+fn is_dead_end(map: StreetMap, junction: JunctionId) -> Bool { map.exits(junction).size == 1 }
 
 // Whether one two-way street just continues as another here.
 fn is_bend(map: StreetMap, junction: JunctionId) -> Bool {

@@ -1,0 +1,50 @@
+import ./conversion
+import ./export { City }
+import ./sketch { city_of, restriction }
+
+// The streets on which a car can come to X and turn around there.
+fn turning_at_x(city: City) -> Text {
+  map = city.map
+  x = map.junctions.find_where(it => it.name == "X") else panic("the sketch has no X")
+  map.entries(JunctionId(x))
+    .filter(lane => count_open(city.rules, map, [lane, lane.reversed()]) == 2)
+    .map(lane => map.streets[lane.street].name)
+    .join(" ")
+}
+
+test "under `listed`, a car turns around at a crossing only if it has a turnaround or a barrier" {
+  crossing = "A-X B-X C>X X>D"
+  expect turning_at_x(city_of(crossing)) == "AX BX"
+  expect turning_at_x(city_of(crossing, u_turns: :listed, turnarounds: "A")) == ""
+  expect turning_at_x(city_of(crossing, u_turns: :listed, turnarounds: "X")) == "AX BX"
+  expect turning_at_x(city_of(crossing, barriers: "X", u_turns: :listed)) == "AX BX"
+}
+
+test "only streets and their one-way signs make a dead end" {
+  expect turning_at_x(city_of(each("A-X", "A-X B>X C>X"), u_turns: :listed)) == "AX"
+  expect turning_at_x(city_of(each("A-X X>B", "A-X X>X", "X-X"), u_turns: :listed)) == ""
+
+  no_way_on = [restriction("r", :ban, "AX XB", "X")]
+  expect turning_at_x(city_of("A-X X>B", no_way_on, u_turns: :listed)) == ""
+}
+
+test "under `listed`, a mandatory U-turn is open to all on its street, unless it's disputed" {
+  streets = "V>A W>A A-X B-X C-X"
+  u_turn = restriction("r", :mandatory, "WA AX AX", "A")
+  ban = restriction("s", :ban, each("WA AX AX", "WA AX"), "A")
+  expect turning_at_x(city_of(streets, [u_turn], u_turns: :listed)) == "AX"
+  expect turning_at_x(city_of(streets, [u_turn, ban], u_turns: :listed)) == ""
+}
+
+test "under either setting, a turnaround opens a bend" {
+  u_turns = each(Setting.all)
+  expect turning_at_x(city_of("A-X B-X", u_turns: u_turns)) == ""
+  expect turning_at_x(city_of("A-X B-X", u_turns: u_turns, turnarounds: "X")) == "AX BX"
+}
+
+test "a turnaround overrides no restriction or one-way street, and contradicts none" {
+  signs = [restriction("r", :ban, "AX AX", "X"), restriction("s", :mandatory, "BX CX", "X")]
+  city = city_of("A-X B-X C-X D>X", signs, u_turns: each(Setting.all), turnarounds: "X")
+  expect turning_at_x(city) == "CX"
+  expect conversion.convert(city).contradictions.is_empty()
+}
