@@ -33,10 +33,11 @@ strings, and meters are whole numbers. See [the example](examples/divided_road.j
 | `barriers` | The name of a junction that no car can pass through. A car can turn around there |
 | `turnarounds` | The name of a junction where a car may turn around, unless a restriction or a one-way street forbids it |
 | `restrictions` | `id`, `kind`, two or more `streets` in driving order, and `at`, the junction between the first two. A `"ban"` forbids driving all of them in a row. `"mandatory"` makes a car that drives the first follow the rest. For a U-turn, name the same street twice |
-| `pickups` | `id`, `street`, and `meters` from that street's `from` |
+| `pickups` | `id`, `street`, `meters` from that street's `from`, and optionally `side`: `"left"` or `"right"`, looking from `from` toward `to` |
 
 | Setting | Values |
 |-|-|
+| `drive_on` | `"left"` or `"right"`, and needed if any pickup has a `side`. On a two-way street, a car arrives at and leaves such a pickup only with it on the driving side. A one-way street serves both curbs |
 | `u_turns` | `"junctions"`, the default, lets a car turn around at any junction but a bend. `"listed"` lets it only at a dead end. Under both, it also may at a turnaround or a barrier, and where a mandatory restriction makes cars do so |
 
 ## The graph

@@ -6,7 +6,7 @@ import ./output { LinkRecord, PieceRecord, PointRecord }
 import ./random_maps { each_small_export, longest_restriction }
 import ./tangled_maps { each_export }
 import ./traffic_law {
-  Leg, is_u_turn, legal_routes, legal_turns, legs_of, may_turn_around, named_next,
+  Leg, is_u_turn, legal_routes, legal_turns, legs_of, may_turn_around, named_next, serves,
 }
 
 const most_legs = longest_restriction + 1
@@ -19,7 +19,7 @@ fn legal_trips(map: Export) -> Set<Trip> {
   for from in map.pickups {
     for route in legal_routes(map, map.streets.filter(it => it.id == from.street), most_legs) {
       for to in map.pickups {
-        if trip_along(route, from, to) is some(trip) { trips.add(trip) }
+        if trip_along(map, route, from, to) is some(trip) { trips.add(trip) }
       }
     }
   }
@@ -27,8 +27,8 @@ fn legal_trips(map: Export) -> Set<Trip> {
   trips
 }
 
-fn trip_along(route: [Leg], from: PickupRecord, to: PickupRecord) -> Trip? {
-  if route[route.size - 1].street.id != to.street { return none }
+fn trip_along(map: Export, route: [Leg], from: PickupRecord, to: PickupRecord) -> Trip? {
+  if not serves(map, route[0], from) or not serves(map, route[route.size - 1], to) { return none }
   var trip = Trip { from: from.id, to: to.id }
   if route.size == 1 and from.meters == to.meters { return trip }
 
@@ -161,7 +161,7 @@ test "however far a car drives from a pickup, the graph offers just its legal mo
   while to_visit.pop() is some((point, car)) {
     if not visited.add((point, car)) { continue }
     for index, pickup in map.pickups {
-      expect graph.joined_to(point).has(graph.pickups[index].arrive) == car.is_beside(pickup)
+      expect graph.joined_to(point).has(graph.pickups[index].arrive) == car.is_beside(map, pickup)
     }
 
     (links, moves) = (graph.roads_from(point), car.moves(map))
@@ -245,6 +245,30 @@ test "a pickup's points are where the export puts it" (seed: u64) {
       expect graph.points[id] == PointRecord { id, street: pickup.street, meters: pickup.meters }
     }
   }
+}
+
+test "pickups at one spot share their points exactly when the same directions serve them" (
+  seed: u64,
+) {
+  map = each_export(seed)
+  stops = document_for(map).pickups
+  for i, a in map.pickups {
+    for j, b in map.pickups {
+      are_alike = cars_leaving(map, a) == cars_leaving(map, b)
+      expect (stops[i].depart == stops[j].depart) == are_alike
+      expect (stops[i].arrive == stops[j].arrive) == are_alike
+    }
+  }
+}
+
+test "a side on a one-way street changes nothing" (seed: u64) {
+  map = each_export(seed)
+  var without = copy map
+  for edit pickup in without.pickups {
+    if map.streets.any(it => it.id == pickup.street and it.one_way) { pickup.side = none }
+  }
+
+  expect document_for(map) == document_for(without)
 }
 
 test "a junction with one way in and one way out is left only on a ring or to turn around" (

@@ -70,7 +70,7 @@ pub fn explore(city: City) -> Layout {
   for index, pickup in city.pickups {
     invariant layout.starts_at(city.map, city.pickups[..index]) and starts_are_plain(layout)
 
-    lanes = city.map.lanes_of(pickup.place.street)
+    lanes = city.map.lanes_serving(pickup.place)
     for at, lane in lanes {
       invariant layout.starts_at(city.map, city.pickups[..index]) and starts_are_plain(layout)
       invariant every added in lanes[..at] { layout.starts.has(added) }

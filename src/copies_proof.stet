@@ -12,7 +12,7 @@ pub spec fn Layout.opens(self, from: CopyId, route: [Lane]) -> Bool {
   any exit in junction.exits { exit.lane == lane and @opens(exit.to, route[1..]) }
 }
 
-// Every route through the layout is legal, and it has every legal route from a pickup's street.
+// Every route through the layout is legal, and it has every legal route from a pickup.
 pub spec fn Layout.is_true_to(self, city: City) -> Bool {
   every junction in @copies {
     every exit in junction.exits {
@@ -44,7 +44,7 @@ pub spec fn Layout.misses_nothing(self, city: City, exit: Exit) -> Bool {
 pub spec fn Layout.starts_at(self, map: StreetMap, pickups: [Pickup]) -> Bool {
   every pickup in pickups {
     every lane: Lane {
-      if lane.street == pickup.place.street and map.can_drive(lane) { @starts.has(lane) }
+      if pickup.place.is_served_by(lane) and map.can_drive(lane) { @starts.has(lane) }
     }
   }
 }

@@ -1,6 +1,6 @@
 // The street export: its JSON format, and the checks that turn its names into a map.
 import json { Json }
-import ./streets { JunctionId, Lane, Meters, Place, Street, StreetId, StreetMap }
+import ./streets { Direction, JunctionId, Lane, Meters, Place, Street, StreetId, StreetMap }
 import ./turns { Rule, Rules }
 import ./u_turns { Policy }
 
@@ -12,6 +12,7 @@ pub data Export {
   barriers: List<Name> = [],  // junctions that no car can pass through
   restrictions: List<RestrictionRecord> = [],
   pickups: List<PickupRecord> = [],
+  drive_on: Side? = none,
   u_turns: u_turns.Setting = :junctions,
   turnarounds: List<Name> = [],  // junctions where a car may turn around, under either setting
 }
@@ -22,10 +23,12 @@ pub data StreetRecord { id: Name, from: Name, to: Name, meters: Meters, one_way:
 pub data RestrictionRecord { id: Name, kind: RestrictionKind, streets: List<Name>, at: Name }
 pub type RestrictionKind = ban | mandatory
 
-// `meters` is how far the pickup is from its street's `from`.
-pub data PickupRecord { id: Name, street: Name, meters: Meters }
+// `meters` is how far the pickup is from its street's `from`, and `side` is as seen from there.
+pub data PickupRecord { id: Name, street: Name, meters: Meters, side: Side? = none }
+pub type Side = left | right
 
-pub Export is Json
+pub Export is Json { null_is_none = false }
+pub PickupRecord is Json { null_is_none = false }
 
 // An export whose names have all been looked up.
 pub data City { map: StreetMap = StreetMap(), rules: Rules = Rules(), pickups: List<Pickup> = [] }
@@ -56,7 +59,16 @@ pub fn resolve(export: Export) -> City {
     it => it.id,
     (edit r, it) => r.add_restriction(it),
   )
-  resolver.add_each("pickup", export.pickups, it => it.id, (edit r, it) => r.add_pickup(it))
+  resolver.add_each(
+    "pickup",
+    export.pickups,
+    it => it.id,
+    (edit r, it) => r.add_pickup(it, export.drive_on),
+  )
+  if export.drive_on is none and export.pickups.any(it => it.side is not none) {
+    resolver.mistakes.push(`"drive_on": is needed, since a pickup has a "side"`)
+  }
+
   if not resolver.mistakes.is_empty() { fail Mistakes { messages: resolver.mistakes } }
 
   var city = take resolver.city
@@ -158,14 +170,22 @@ fn Resolver.lane_at(self, junction: JunctionId, name: Str, is_arriving: Bool) ->
   fail Mistake { reason: "{json.quote(name)} has no end at {json.quote(junction_name)}" }
 }
 
-fn Resolver.add_pickup(edit self, record: PickupRecord) {
+fn Resolver.add_pickup(edit self, record: PickupRecord, drive_on: Side?) {
   street = @street_named(record.street)
   length = @city.map.streets[street].meters
   if record.meters > length {
     fail Mistake { reason: "it's {record.meters} m along a street of {length} m" }
   }
 
-  @city.pickups.push(Pickup { name: record.id, place: Place { street, meters: record.meters } })
+  facing = facing_for(@city.map.streets[street], record.side, drive_on)
+  place = Place { street, meters: record.meters, facing }
+  @city.pickups.push(Pickup { name: record.id, place })
+}
+
+// The way that a car has to face to have a pickup on its driving side, if that matters.
+fn facing_for(street: Street, side: Side?, drive_on: Side?) -> Direction? {
+  if side is none or street.is_one_way { return none }
+  if side == drive_on { :forward } else { :backward }
 }
 
 fn Resolver.junction_named(self, name: Str) -> JunctionId {

@@ -96,3 +96,29 @@ test "`u_turns` has just two values" {
   mistakes = mistakes_in(`{"streets": [], "u_turns": ` + value + "}")
   expect mistakes.size == 1 and mistakes[0].starts_with(`"u_turns": `)
 }
+
+// An export with more fields for itself, and for each of its two pickups.
+fn town(fields: Str, pickup_fields: Str) -> Text {
+  street = `{"id": "a", "from": "A", "to": "B", "meters": 5, "one_way": true}`
+  pickups =
+    ["p", "q"].map(id => `{"id": "` + id + `", "street": "a", "meters": 1` + pickup_fields + "}")
+  `{"streets": [` + street + `], "pickups": [` + pickups.join(", ") + "]" + fields + "}"
+}
+
+test "`side` and `drive_on` are left or right" {
+  good = each(`"left"`, `"right"`)
+  expect mistakes_in(town(`, "drive_on": ` + good, each("", `, "side": "left"`))) == []
+
+  bad = each(`"both"`, `"Left"`, `""`, "1", "null")
+  driving = mistakes_in(town(`, "drive_on": ` + bad, ""))
+  expect driving.size == 1 and driving[0].starts_with(`"drive_on": `)
+  waiting = mistakes_in(town(`, "drive_on": ` + good, `, "side": ` + bad))
+  expect waiting.size == 1 and waiting[0].starts_with(`"pickups[0].side": `)
+}
+
+test "sides without `drive_on` are reported once, along with the other mistakes" {
+  expect mistakes_in(town(`, "turnarounds": ["X"]`, `, "side": "left"`)) == [
+    `turnaround "X": there's no junction "X"`,
+    `"drive_on": is needed, since a pickup has a "side"`,
+  ]
+}

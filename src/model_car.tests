@@ -2,7 +2,7 @@
 // can no longer matter, so a map has only so many cars, and trying them all covers every route.
 import ./export { Export, PickupRecord }
 import ./output { PieceRecord }
-import ./traffic_law { Leg, legal_turns, legs_of, legs_on }
+import ./traffic_law { Leg, legal_turns, legs_of, legs_on, serves }
 
 // It's on the last of its `recent` legs, beside the pickups at `meters`, or else at the leg's end.
 pub data Car { recent: List<Leg>, meters: u32? = none }
@@ -12,13 +12,13 @@ pub data Move { piece: PieceRecord, car: Car }
 
 pub fn Car.leg(self) -> read Leg { @recent[@recent.size - 1] }
 
-pub fn Car.is_beside(self, pickup: PickupRecord) -> Bool {
-  pickup.street == @leg().street.id and pickup.meters == @meters
+pub fn Car.is_beside(self, map: Export, pickup: PickupRecord) -> Bool {
+  serves(map, @leg(), pickup) and pickup.meters == @meters
 }
 
 pub fn cars_leaving(map: Export, pickup: PickupRecord) -> List<Car> {
   drivable_legs(map)
-    .filter(leg => leg.street.id == pickup.street)
+    .filter(leg => serves(map, leg, pickup))
     .map(leg => Car { recent: [leg], meters: pickup.meters })
 }
 
@@ -77,7 +77,7 @@ pub fn networks(map: Export) -> List<List<Car>> {
 // Drives along the last leg, from a pickup or else from the leg's start.
 pub fn move_along(map: Export, recent: [Leg], from: u32? = none) -> Move {
   leg = recent[recent.size - 1]
-  var ahead = map.pickups.filter(it => it.street == leg.street.id).map(it => it.meters)
+  var ahead = map.pickups.filter(it => serves(map, leg, it)).map(it => it.meters)
   if from is some(here) {
     ahead.retain(it => if leg.is_forward { it > here } else { it < here })
   }

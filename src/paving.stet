@@ -7,7 +7,7 @@ part paving_proof, paving_trips_proof
 import ./copies { CopyId, Exit, Layout }
 import ./export { City }
 import ./roads { Link, Piece, PointId, Roads, Stop }
-import ./streets { Lane, Meters, Place, StreetId, StreetMap }
+import ./streets { Lane, Meters, Place, StreetMap }
 
 pub fn pave(city: City, layout: Layout) -> Roads {
   require every pickup in city.pickups { city.map.has_place(pickup.place) }
@@ -27,14 +27,16 @@ pub fn pave(city: City, layout: Layout) -> Roads {
 
 type Paver {
   roads: Roads = Roads {},
-  stops: Map<StreetId, List<(Meters, Stop)>> = Map(),  // in order along the street
+  // those that it serves, in order along its street
+  stops: Map<Lane, List<(Meters, Stop)>> = Map(),
   laid: Map<Exit, List<Passing>> = Map(),
   city: ProofOnly<City>,
   layout: ProofOnly<Layout>,
   roles: ProofOnly<List<Role>> = proof_only([]),  // one for each point
 }
 
-// A point at which one copy of a lane passes a stop.
+// A point at which one copy of a lane passes a stop. Stops at one spot share it, so that each is 0
+// meters from the other.
 data Passing { point: PointId, meters: Meters, stop: Stop }
 
 // The copies of junctions are the graph's first points.
@@ -52,7 +54,7 @@ fn Paver.new(_city: City, layout: Layout) -> Paver {
   paver
 }
 
-// Pickups at the same place share a stop, so each is 0 meters from the others.
+// Pickups at one spot share a stop if the same lanes serve them.
 fn Paver.add_stops(edit self, city: City) {
   proved require identical(city, @city), @is_sound(), @has_no_stops()
   proved require every pickup in city.pickups { city.map.has_place(pickup.place) }
@@ -71,7 +73,9 @@ fn Paver.add_stops(edit self, city: City) {
       arrive = @add_point(place, proof_only(:arrive(place)))
       stop = Stop { depart, arrive }
       by_place[place] = stop
-      @stops.get_or_insert(place.street, []).push((place.meters, stop))
+      for lane in city.map.lanes_serving(place) {
+        @stops.get_or_insert(lane, []).push((place.meters, stop))
+      }
     }
 
     @roads.stops.push(by_place[place])
@@ -80,15 +84,13 @@ fn Paver.add_stops(edit self, city: City) {
   sort_along_streets(edit @stops)
 }
 
-fn sort_along_streets(edit by_street: Map<StreetId, List<(Meters, Stop)>>) {
-  claim every street, _ in old by_street { by_street.has(street) }
-  claim every street, stops in by_street {
-    are_sorted(stops)
-      and (old by_street).get(street) is some(before)
-      and is_permutation(stops, before)
+fn sort_along_streets(edit by_lane: Map<Lane, List<(Meters, Stop)>>) {
+  claim every lane, _ in old by_lane { by_lane.has(lane) }
+  claim every lane, stops in by_lane {
+    are_sorted(stops) and (old by_lane).get(lane) is some(before) and is_permutation(stops, before)
   }
 
-  for _, edit stops in by_street { stops.sort_by(((meters, _)) => meters) }
+  for _, edit stops in by_lane { stops.sort_by(((meters, _)) => meters) }
 }
 
 fn Paver.add_starts(edit self, map: StreetMap, layout: Layout) {
@@ -143,7 +145,7 @@ fn Paver.add_exit(edit self, map: StreetMap, from: CopyId, exit: Exit) {
   claim @is_ready() and @extends(old self) and @has_exit(from, exit)
 
   (start, end) = ends_of(map, exit.lane)
-  if @stops.has(exit.lane.street) {
+  if @stops.has(exit.lane) {
     first = @passings(map, exit)[0]
     @link(point_of(from), first.point, Piece { lane: exit.lane, start, end: first.meters })
   } else {
@@ -151,7 +153,7 @@ fn Paver.add_exit(edit self, map: StreetMap, from: CopyId, exit: Exit) {
   }
 }
 
-// The points at which an exit passes its street's stops, in the order that they're driven. The
+// The points at which an exit passes its lane's stops, in the order that they're driven. The
 // first call lays the road from the first of them on.
 fn Paver.passings(edit self, map: StreetMap, exit: Exit) -> List<Passing> {
   proved require map == @city.map, @is_ready(), @layout.is_safe(@city, exit)
@@ -168,12 +170,11 @@ fn Paver.passings(edit self, map: StreetMap, exit: Exit) -> List<Passing> {
 fn Paver.add_passings(edit self, exit: Exit) -> List<Passing> {
   proved require @is_ready(), @layout.is_safe(@city, exit)
   claim @is_sound() and @extends(old self) and identical(@laid, old @laid)
-  claim @stops.get(exit.lane.street) is some(all)
-    and are_passings(@city.map, @roles, all, exit, result)
+  claim @stops.get(exit.lane) is some(all) and are_passings(@city.map, @roles, all, exit, result)
   claim @joins_arrivals(result)
 
   street = exit.lane.street
-  stops = copy @stops[street]
+  stops = copy @stops[exit.lane]
   var passings = List<Passing>()
   for at, (meters, stop) in stops {
     invariant @is_sound() and @extends(old self) and identical(@laid, old @laid)
@@ -183,7 +184,12 @@ fn Paver.add_passings(edit self, exit: Exit) -> List<Passing> {
         and @roles.get(Int(it.point)) == Role.passing(exit, it.meters)
     }
 
-    point = @add_point(Place { street, meters }, proof_only(:passing(exit, meters)))
+    point = if passings.last() is some(last) and last.meters == meters {
+      last.point
+    } else {
+      @add_point(Place { street, meters }, proof_only(:passing(exit, meters)))
+    }
+
     @join(point, stop.arrive)
     passings.push(Passing { point, meters, stop })
   }
@@ -195,13 +201,14 @@ fn Paver.add_passings(edit self, exit: Exit) -> List<Passing> {
 // Links each point to the next, and the last to the junction ahead.
 fn Paver.link_passings(edit self, map: StreetMap, exit: Exit, passings: [Passing]) {
   proved require map == @city.map, @is_sound(), @layout.is_safe(@city, exit)
-  proved require @stops.get(exit.lane.street) is some(stops)
+  proved require @stops.get(exit.lane) is some(stops)
     and are_passings(map, @roles, stops, exit, passings)
   claim @is_sound() and @extends(old self) and identical(@laid, old @laid)
   claim @leads_on(exit, passings, passings.size)
 
   for index, passing in passings {
     (to, end) = match passings.get(index + 1) {
+      some(next) if next.meters == passing.meters => continue
       some(next) => (next.point, next.meters)
       none => (point_of(exit.to), ends_of(map, exit.lane).1)
     }

@@ -1,5 +1,6 @@
 import graph
-import ./sketch { city_of, restriction }
+import ./export { Export, PickupRecord, Side }
+import ./sketch { city_of, restriction, sketch }
 
 // What a route engine finds as the shortest way from one pickup to another.
 fn distance(city: City, from: Size, to: Size) -> Int? {
@@ -47,4 +48,30 @@ test "a mandatory U-turn at a bend stays closed to every car if it's disputed, o
 
   // The car turns around at the dead end B, and not at the bend X.
   expect distance(city, 0, 1) == 400
+}
+
+// Three pickups at one spot on AB: on its right, on its left, and with no side.
+fn curbs_at(meters: u32, streets: Str) -> City {
+  sides: List<Side?> = [:right, :left, none]
+  pickups =
+    List.filled_by(3, n => PickupRecord { id: "p{n}", street: "AB", meters, side: sides[n] })
+  export.resolve(Export { ..sketch(streets), drive_on: :right, pickups })
+}
+
+test "crossing the street takes a real drive, even at its very ends" {
+  meters = u32(each(0, 30, 100))
+  city = curbs_at(meters, "X-A A-B B-Y")
+
+  // A and B are bends, so the car turns around at X or Y.
+  expect distance(city, 0, 1) == 400 - 2 * Int(meters)
+  expect distance(city, 1, 0) == 200 + 2 * Int(meters)
+}
+
+test "pickups at one spot are 0 meters apart if any direction serves both" {
+  city = curbs_at(u32(each(0, 30, 100)), "X-A A-B B-Y")
+  curb = each(0, 1)
+  expect distance(city, curb, 2) == 0 and distance(city, 2, curb) == 0
+
+  one_way = curbs_at(30, "A>B")
+  expect distance(one_way, 0, 1) == 0 and distance(one_way, 1, 0) == 0
 }

@@ -25,7 +25,7 @@ spec fn is_on(map: StreetMap, role: Role, exit: Exit, meters: Int) -> Bool {
   match role {
     :junction(id) => id == exit.to and meters == finish_of(map, exit.lane)
     :passing(passed, at) => passed == exit and at == meters
-    :arrive(place) => place.street == exit.lane.street and place.meters == meters
+    :arrive(place) => place.is_served_by(exit.lane) and place.meters == meters
     :depart(_) => false
   }
 }
@@ -45,7 +45,8 @@ spec fn may_link(map: StreetMap, layout: Layout, from: Role, pieces: [Piece], to
       or (pieces.is_empty() and is_on(map, to, exit, meters))
     :depart(place) => pieces.is_empty()
       and to is :passing(exit, meters)
-      and place == Place { street: exit.lane.street, meters }
+      and place.is_served_by(exit.lane)
+      and place.meters == meters
     :arrive(_) => false
   }
 }
@@ -104,10 +105,13 @@ spec fn is_stop_at(roles: [Role], stop: Stop, place: Place) -> Bool {
 }
 
 spec fn Paver.has_real_stops(self) -> Bool {
-  every street, stops in @stops {
+  every lane, stops in @stops {
     every it in stops {
-      @city.map.has_place(Place { street, meters: it.0 })
-        and is_stop_at(@roles, it.1, Place { street, meters: it.0 })
+      @roles.get(Int(it.1.depart)) is some(:depart(place))
+        and is_stop_at(@roles, it.1, place)
+        and @city.map.has_place(place)
+        and place.is_served_by(lane)
+        and place.meters == it.0
     }
   }
 }
@@ -118,7 +122,7 @@ spec fn are_sorted(stops: [(Meters, Stop)]) -> Bool {
   }
 }
 
-// Whether these are points of an exit, one for each stop on its street, in the order of driving.
+// Whether these are points of an exit, one for each stop on its lane, in the order of driving.
 spec fn are_passings(
   map: StreetMap,
   roles: [Role],
@@ -145,6 +149,7 @@ spec fn match_stops(
     and every j in 0..passings.size {
       every i in 0..j {
         along(map, lane, passings[i].meters) <= along(map, lane, passings[j].meters)
+          and if passings[i].meters == passings[j].meters { passings[i].point == passings[j].point }
       }
     }
 }
@@ -155,7 +160,7 @@ spec fn Paver.is_ready(self) -> Bool {
     and @has_real_stops()
     and every _, stops in @stops { are_sorted(stops) }
     and every exit, passings in @laid {
-      @stops.get(exit.lane.street) is some(stops)
+      @stops.get(exit.lane) is some(stops)
         and are_passings(@city.map, @roles, stops, exit, passings)
         and @joins_arrivals(passings)
         and @leads_on(exit, passings, passings.size)

@@ -13,7 +13,11 @@ spec fn Paver.has_pickups(self) -> Bool {
 }
 
 spec fn Paver.has_stop(self, place: Place, stop: Stop) -> Bool {
-  @stops.get(place.street) is some(stops) and stops.has((place.meters, stop))
+  is_stop_at(@roles, stop, place) and every lane: Lane {
+    if @city.map.can_drive(lane) and place.is_served_by(lane) {
+      @stops.get(lane) is some(stops) and stops.has((place.meters, stop))
+    }
+  }
 }
 
 spec fn joining(from: PointId, to: PointId) -> Link { Link { from, to, pieces: [] } }
@@ -61,19 +65,14 @@ spec fn Paver.has_start(self, exit: Exit) -> Bool {
 
 spec fn Paver.first_link(self, from: CopyId, exit: Exit) -> Link {
   start = u32(start_of(@city.map, exit.lane))
-  passings: [Passing] = if @stops.has(exit.lane.street) and @laid.has(exit) {
-    @laid[exit]
-  } else {
-    []
-  }
+  passings: [Passing] = if @stops.has(exit.lane) and @laid.has(exit) { @laid[exit] } else { [] }
 
   link_ahead(@city.map, exit, point_of(from), start, passings, 0)
 }
 
 spec fn Paver.has_exit(self, from: CopyId, exit: Exit) -> Bool {
   opaque
-  (@laid.has(exit) or not @stops.has(exit.lane.street))
-    and @roads.links.has(@first_link(from, exit))
+  (@laid.has(exit) or not @stops.has(exit.lane)) and @roads.links.has(@first_link(from, exit))
 }
 
 spec fn Paver.has_starts(self) -> Bool {

@@ -1,7 +1,7 @@
 // Small random exports, crowded enough that their rules overlap. They have loops, parallel streets,
 // streets of no length, pickups at the same place and restrictions that can't be driven.
 import random
-import ./export { Export, PickupRecord, RestrictionRecord, StreetRecord }
+import ./export { Export, PickupRecord, RestrictionRecord, Side, StreetRecord }
 
 pub const longest_restriction = 4
 
@@ -43,6 +43,18 @@ pub fn each_law(take map: Export, seed: u64) -> Export {
   if rng.below(3) > 0 { map.u_turns = :listed }
   for _ in 0..rng.below(3) {
     map.turnarounds.push_unique(any_street(edit rng, map.streets).to)
+  }
+
+  // Some pickups get a neighbor at the same spot, which may be across the street.
+  for pickup in copy map.pickups {
+    if rng.below(3) == 0 {
+      map.pickups.push(PickupRecord { ..pickup, id: "near-{pickup.id}" })
+    }
+  }
+
+  map.drive_on = Side.all[rng.below(2)]
+  for edit pickup in map.pickups {
+    if rng.below(3) > 0 { pickup.side = Side.all[rng.below(2)] }
   }
 
   map

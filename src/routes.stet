@@ -96,14 +96,14 @@ pub spec fn may_enter(city: City, past: [Lane], lane: Lane) -> Bool {
 pub spec fn is_start(map: StreetMap, point: Point, lane: Lane, meters: Int) -> Bool {
   match point {
     :junction(junction) => map.tail(lane) == junction and meters == start_of(map, lane)
-    :on_street(place) => place.street == lane.street and place.meters == meters
+    :on_street(place) => place.is_served_by(lane) and place.meters == meters
   }
 }
 
 pub spec fn is_end(map: StreetMap, point: Point, lane: Lane, meters: Int) -> Bool {
   match point {
     :junction(junction) => map.head(lane) == junction and meters == finish_of(map, lane)
-    :on_street(place) => place.street == lane.street and place.meters == meters
+    :on_street(place) => place.is_served_by(lane) and place.meters == meters
   }
 }
 

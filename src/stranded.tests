@@ -1,9 +1,9 @@
 import ./conversion
 import ./document { document_for }
-import ./export { City, Export }
+import ./export { City, Export, PickupRecord, Side }
 import ./model_car { Car, cars_leaving, networks, reached_from }
 import ./output { StrandedRecord }
-import ./sketch { city_of, restriction }
+import ./sketch { city_of, restriction, sketch }
 import ./tangled_maps { each_export }
 
 fn stranded_in(city: City) -> List<Text> {
@@ -42,6 +42,19 @@ test "a street counts once toward a network's road, however many links cover it"
   expect stranded_in(city_of("A>B B>C C>A X-P P-Q", pickups: pickups)) == ["XP1 no_way_in_or_out"]
 }
 
+test "a network passes a pickup only in a direction that serves it" {
+  (busy, quiet) = each((Side.left, Side.right), (Side.right, Side.left))
+  pickups: List<PickupRecord> = [
+    PickupRecord { id: "hotel", street: "AB", meters: 1, side: busy },
+    PickupRecord { id: "cafe", street: "BC", meters: 1, side: quiet },
+    PickupRecord { id: "bank", street: "CA", meters: 1, side: busy },
+  ]
+
+  // With nowhere to turn around, each direction of the ring is a network.
+  ring = Export { ..sketch("A-B B-C C-A"), drive_on: :right, pickups }
+  expect stranded_in(export.resolve(ring)) == ["cafe no_way_in_or_out"]
+}
+
 test "every pickup is stranded if a car can never come back" {
   expect stranded_in(city_of("A>B", pickups: [("AB", 1), ("AB", 2)]))
     == ["AB1 no_way_in_or_out", "AB2 no_way_in_or_out"]
@@ -51,7 +64,7 @@ test "an empty map has nothing stranded" { expect stranded_in(city_of("")) == []
 
 // How many pickups a network passes, and how much road it has.
 fn rank(map: Export, network: [Car]) -> (Int, Int) {
-  pickups = map.pickups.count(pickup => network.any(car => car.is_beside(pickup)))
+  pickups = map.pickups.count(pickup => network.any(car => car.is_beside(map, pickup)))
   driven = map.streets.filter(street => network.any(car => car.leg().street == street))
   (pickups, driven.sum(street => Int(street.meters)))
 }
@@ -59,7 +72,7 @@ fn rank(map: Export, network: [Car]) -> (Int, Int) {
 fn stranded_from(map: Export, network: [Car]) -> List<StrandedRecord> {
   arriving = reached_from(map, network)
   map.pickups.filter_map(pickup => {
-    gets_in = arriving.any(car => car.is_beside(pickup))
+    gets_in = arriving.any(car => car.is_beside(map, pickup))
     leaving = reached_from(map, cars_leaving(map, pickup))
     gets_out = network.any(car => leaving.has(car))
     if gets_in and gets_out { return none }

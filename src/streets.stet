@@ -28,8 +28,13 @@ pub data Street { name: Text, from: JunctionId, to: JunctionId, meters: Meters, 
 pub data Lane { street: StreetId, direction: Direction }
 pub type Direction = forward | backward
 
-// A position on a street, measured from its `from`.
-pub data Place { street: StreetId, meters: Meters }
+// A position on a street, measured from its `from`. If it's at one curb of a two-way street, a car
+// is only there when it's `facing` that way.
+pub data Place { street: StreetId, meters: Meters, facing: Direction? = none }
+
+pub fn Place.is_served_by(self, lane: Lane) -> Bool {
+  lane.street == @street and (@facing is none or @facing == lane.direction)
+}
 
 pub fn Lane.reversed(self) -> Lane {
   Lane { street: @street, direction: if @direction is :forward { :backward } else { :forward } }
@@ -87,13 +92,15 @@ pub fn StreetMap.entries(self, junction: JunctionId) -> List<Lane> {
   junction.lanes.map(lane => lane.reversed()).filter(lane => @is_drivable(lane))
 }
 
-// The directions in which a street can be driven.
-pub fn StreetMap.lanes_of(self, street: StreetId) -> List<Lane> {
+// The lanes by which a car can arrive at a place, or leave it.
+pub fn StreetMap.lanes_serving(self, place: Place) -> List<Lane> {
   claim every lane: Lane {
-    result.has(lane) == (@can_drive(lane) and lane.street == street)
+    result.has(lane) == (@can_drive(lane) and place.is_served_by(lane))
   }
 
-  Direction.all.map(direction => Lane { street, direction }).filter(lane => @is_drivable(lane))
+  Direction.all
+    .map(direction => Lane { street: place.street, direction })
+    .filter(lane => @is_drivable(lane) and place.is_served_by(lane))
 }
 
 // The rest are terms for claims. Each has a value even for a lane that isn't on the map.

@@ -1,6 +1,6 @@
 // A slow model of which routes are legal. It reads the export's records and a car's whole route,
 // and calls none of the program's code.
-import ./export { Export, RestrictionRecord, StreetRecord }
+import ./export { Export, PickupRecord, RestrictionRecord, StreetRecord }
 
 // One street, driven in one direction.
 pub data Leg { street: StreetRecord, is_forward: Bool }
@@ -21,6 +21,14 @@ pub fn legs_on(street: StreetRecord) -> List<Leg> {
 
 pub fn is_u_turn(from: Leg, to: Leg) -> Bool {
   from.street.id == to.street.id and from.is_forward != to.is_forward
+}
+
+// Whether a car on this leg has the pickup at a curb where it may stop.
+pub fn serves(map: Export, leg: Leg, pickup: PickupRecord) -> Bool {
+  if leg.street.id != pickup.street { return false }
+  side = pickup.side else return true
+  is_on_drivers_right = (side is :right) == leg.is_forward
+  leg.street.one_way or is_on_drivers_right == (map.drive_on is some(:right))
 }
 
 pub fn legs_from(map: Export, junction: Str) -> List<Leg> {
