@@ -12,7 +12,22 @@ pub data Document {
   contradictions: List<ContradictionRecord>,
 }
 
-Document is Json
+pub Document is Json
+
+// What a route engine finds as the shortest way from one pickup to another.
+pub fn Document.distance(self, from: Str, to: Str) -> Int? {
+  start = @pickups.first_where(it => it.id == from) else panic("no pickup {from}")
+  end = @pickups.first_where(it => it.id == to) else panic("no pickup {to}")
+  var best = Map.of_pairs([(start.depart, 0)])
+  for _ in @points {
+    for link in @links {
+      meters = (best.get(link.from) else continue) + link.meters
+      best[link.to] = min(meters, best.get(link.to) else meters)
+    }
+  }
+
+  best.get(end.arrive)
+}
 
 pub fn document_for(map: Export) -> Document {
   city = export.resolve(map)

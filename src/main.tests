@@ -1,7 +1,9 @@
 // These tests run the real main on a simulated machine.
+import json
 import server/scenarios {
   CommandResult, check_all_or_nothing, main_host, read_file, run_command, write_file,
 }
+import ./document { Document }
 
 const town = `{"streets": [{"id": "a", "from": "A", "to": "B", "meters": 5, "one_way": true}]}`
 
@@ -184,5 +186,135 @@ test "the README's example" with scenarios {
     // The gap can only be followed by Elm Street, so the two are one link.
     through_gap = result.stdout.lines().filter(line => line.contains(`"gap"`))
     expect through_gap.size == 1 and through_gap[0].contains(`"meters":95,`)
+  })
+}
+
+// A block with a dead end off one corner, and a hotel, a cafe and a kiosk at one spot.
+fn block(fields: Str, more_pickups: Str = "") -> Text {
+  streets = `
+    "streets": [
+      {"id": "main", "from": "A", "to": "B", "meters": 100},
+      {"id": "east", "from": "B", "to": "C", "meters": 60},
+      {"id": "back", "from": "C", "to": "D", "meters": 100},
+      {"id": "west", "from": "D", "to": "A", "meters": 60},
+      {"id": "spur", "from": "B", "to": "E", "meters": 200}
+    ]
+    `
+  pickups = `
+    {"id": "hotel", "street": "main", "meters": 30, "side": "right"},
+    {"id": "cafe", "street": "main", "meters": 30, "side": "left"},
+    {"id": "kiosk", "street": "main", "meters": 30}
+    `
+  "\{{fields} {streets}, \"pickups\": [{pickups}{more_pickups}]}"
+}
+
+const listed = `"drive_on": "right", "u_turns": "listed",`
+const no_u_at_c = `{"id": "no-u-at-C", "kind": "ban", "streets": ["east", "east"], "at": "C"}`
+const no_u_at_e = `{"id": "no-u-at-E", "kind": "ban", "streets": ["spur", "spur"], "at": "E"}`
+
+// Converts the block, and checks that the kiosk is 0 meters to and from both curbs.
+fn convert_block(source: Str, stderr: Str = "") -> Document {
+  write_file("town.json", source)
+  expect run_command("town.json --out graph.json") == CommandResult { stderr }
+
+  graph = json.decode_strict<Document>(read_file("graph.json") else panic("there's no graph"))
+  for curb in ["hotel", "cafe"] {
+    expect graph.distance("kiosk", curb) == 0 and graph.distance(curb, "kiosk") == 0
+  }
+
+  graph
+}
+
+test "the drive across the street depends on the driving side, and on where cars may turn"
+    with scenarios {
+  turnarounds = `"turnarounds": ["A", "C"], "restrictions": [` + "{no_u_at_e}, {no_u_at_c}],"
+  cases: List<(Text, Int, Int)> = [
+    (`"drive_on": "right",`, 140, 500),
+    (`"drive_on": "left", "u_turns": "junctions",`, 500, 140),
+    (listed, 540, 900),
+    (listed + turnarounds, 580, 60),
+  ]
+
+  with_tool(
+    () => for (fields, to_cafe, to_hotel) in cases {
+      graph = convert_block(block(fields))
+      expect graph.distance("hotel", "cafe") == to_cafe
+      expect graph.distance("cafe", "hotel") == to_hotel
+      expect graph.stranded == []
+    }
+  )
+}
+
+test "with nowhere to turn around, the quieter curb is stranded" with scenarios {
+  bank = `, {"id": "bank", "street": "back", "meters": 50, "side": "right"}`
+  source = block("{listed} \"restrictions\": [{no_u_at_e}],", bank)
+  with_tool(() => {
+    graph = convert_block(source, stderr: "plain-roads: 1 pickup of 4 left stranded\n")
+    expect graph.distance("hotel", "cafe") is none and graph.distance("cafe", "hotel") is none
+    expect graph.stranded == [output.StrandedRecord { pickup: "cafe", reason: :no_way_in_or_out }]
+  })
+}
+
+test "a side without `drive_on`, or an unknown turnaround, exits with 1" with scenarios {
+  with_tool(() => {
+    expect run_command("", input: block("")) == CommandResult {
+      exit_code: 1,
+      stderr: `plain-roads: "drive_on": is needed, since a pickup has a "side"` + "\n",
+    }
+
+    expect run_command("", input: block(listed + `"turnarounds": ["A", "Nowhere"],`))
+      == CommandResult {
+        exit_code: 1,
+        stderr: `plain-roads: turnaround "Nowhere": there's no junction "Nowhere"` + "\n",
+      }
+  })
+}
+
+const one_way_ring_graph = `
+  {
+    "points": [
+      {"id":0,"street":"up","meters":30},
+      {"id":1,"street":"up","meters":30},
+      {"id":2,"street":"down","meters":20},
+      {"id":3,"street":"down","meters":20},
+      {"id":4,"street":"up","meters":30},
+      {"id":5,"street":"down","meters":20}
+    ],
+    "links": [
+      {"id":0,"from":4,"to":1,"meters":0,"streets":[]},
+      {"id":1,"from":4,"to":5,"meters":90,"streets":[{"street":"up","direction":"forward","from_meters":30,"to_meters":100},{"street":"down","direction":"forward","from_meters":0,"to_meters":20}]},
+      {"id":2,"from":0,"to":4,"meters":0,"streets":[]},
+      {"id":3,"from":5,"to":3,"meters":0,"streets":[]},
+      {"id":4,"from":5,"to":4,"meters":130,"streets":[{"street":"down","direction":"forward","from_meters":20,"to_meters":120},{"street":"up","direction":"forward","from_meters":0,"to_meters":30}]},
+      {"id":5,"from":2,"to":5,"meters":0,"streets":[]}
+    ],
+    "pickups": [
+      {"id":"hotel","depart":0,"arrive":1},
+      {"id":"cafe","depart":0,"arrive":1},
+      {"id":"bank","depart":2,"arrive":3}
+    ],
+    "stranded": [],
+    "contradictions": []
+  }
+
+  `
+
+test "a one-way street serves both curbs" with scenarios {
+  ring = `
+    {
+      "drive_on": "right",
+      "streets": [
+        {"id": "up", "from": "A", "to": "B", "meters": 100, "one_way": true},
+        {"id": "down", "from": "B", "to": "A", "meters": 120, "one_way": true}
+      ],
+      "pickups": [
+        {"id": "hotel", "street": "up", "meters": 30, "side": "right"},
+        {"id": "cafe", "street": "up", "meters": 30, "side": "left"},
+        {"id": "bank", "street": "down", "meters": 20, "side": "left"}
+      ]
+    }
+    `
+  with_tool(() => {
+    expect run_command("", input: ring) == CommandResult { stdout: one_way_ring_graph }
   })
 }

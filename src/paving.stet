@@ -27,7 +27,7 @@ pub fn pave(city: City, layout: Layout) -> Roads {
 
 type Paver {
   roads: Roads = Roads {},
-  // those that it serves, in order along its street
+  // The stops that each lane serves, in order along its street.
   stops: Map<Lane, List<(Meters, Stop)>> = Map(),
   laid: Map<Exit, List<Passing>> = Map(),
   city: ProofOnly<City>,

@@ -52,6 +52,19 @@ def grid_city(width):
     }
 
 
+def with_local_laws(city):
+    """The same city with only listed U-turns, and a side for most pickups."""
+    junctions = sorted(street_ends(city["streets"]))
+    return {
+        **city,
+        "drive_on": "right",
+        "u_turns": "listed",
+        "turnarounds": rng.sample(junctions, len(junctions) // 20),
+        "pickups": [{**it, "side": rng.choice(["left", "right"])} if n % 5 else it
+                    for n, it in enumerate(city["pickups"])],
+    }
+
+
 def street_ends(streets):
     """For each junction, its streets and where they lead."""
     ends = defaultdict(list)
@@ -83,16 +96,24 @@ def distances_on_map(city, origin):
         else:
             required[it["at"], it["streets"][0]].add(it["streets"][1])
 
+    turnarounds = set(city.get("turnarounds", []))
+
+    def may_turn_around(at, name):
+        if at in turnarounds or name in required.get((at, name), []):
+            return True
+        if city.get("u_turns") == "listed":
+            return all(it["id"] == name or it["one_way"] and it["from"] != at for it, _ in ends[at])
+        return len(ends[at]) != 2 or any(it["one_way"] for it, _ in ends[at])
+
     def next_steps(state):
         before, name, start = state
         street = streets[name]
         at = street["to"] if start == street["from"] else street["from"]
-        is_bend = len(ends[at]) == 2 and not any(it["one_way"] for it, _ in ends[at])
         for following, _ in ends[at]:
             into = following["id"]
             if following["one_way"] and following["from"] != at:
                 continue
-            if (into != name) if at in barriers else (into == name and is_bend):
+            if (into != name) if at in barriers else (into == name and not may_turn_around(at, name)):
                 continue
             if (at, name, into) in bans or (start, before, name, into) in bans:
                 continue
@@ -103,8 +124,14 @@ def distances_on_map(city, origin):
         street = streets[pickup["street"]]
         return pickup["meters"] if start == street["from"] else street["meters"] - pickup["meters"]
 
+    def serves(pickup, start):
+        street = streets[pickup["street"]]
+        return ("side" not in pickup or street["one_way"]
+                or (pickup["side"] == city["drive_on"]) == (start == street["from"]))
+
     home = streets[origin["street"]]
     starts = [home["from"]] if home["one_way"] else [home["from"], home["to"]]
+    starts = [it for it in starts if serves(origin, it)]
     best = shortest([(-along(origin, it), ("", home["id"], it)) for it in starts], next_steps)
 
     pickups_on, found = defaultdict(list), {}
@@ -113,7 +140,7 @@ def distances_on_map(city, origin):
     for (_, name, start), meters in best.items():
         for pickup in pickups_on[name]:
             total = meters + along(pickup, start)
-            if total >= 0:
+            if total >= 0 and serves(pickup, start):
                 found[pickup["id"]] = min(total, found.get(pickup["id"], total))
     return found
 
@@ -135,8 +162,7 @@ def convert(city):
         return json.load(file)
 
 
-def check_grid(width):
-    city = grid_city(width)
+def check_grid(city):
     graph = convert(city)
     stranded = {it["pickup"] for it in graph["stranded"]}
     served = {it["id"] for it in city["pickups"]} - stranded
@@ -165,5 +191,7 @@ def check_long_road(count):
     assert distances_in_graph(graph, graph["pickups"][1])[names[-1]] == (count - 2) * longest
 
 
-check_grid(int(sys.argv[1]) if len(sys.argv) > 1 else 150)
+grid = grid_city(int(sys.argv[1]) if len(sys.argv) > 1 else 150)
+check_grid(grid)
+check_grid(with_local_laws(grid))
 check_long_road(30_000)
