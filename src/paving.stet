@@ -73,15 +73,37 @@ fn Paver.add_stops(edit self, city: City) {
       arrive = @add_point(place, proof_only(:arrive(place)))
       stop = Stop { depart, arrive }
       by_place[place] = stop
-      for lane in city.map.lanes_serving(place) {
-        @stops.get_or_insert(lane, []).push((place.meters, stop))
-      }
+      list_on_lanes(edit @stops, city.map.lanes_serving(place), (place.meters, stop))
     }
 
     @roads.stops.push(by_place[place])
   }
 
   sort_along_streets(edit @stops)
+}
+
+fn list_on_lanes(
+  edit by_lane: Map<Lane, List<(Meters, Stop)>>,
+  lanes: [Lane],
+  stop: (Meters, Stop),
+) {
+  claim every lane: Lane {
+    every it: (Meters, Stop) {
+      is_listed(by_lane, lane, it)
+        == (is_listed(old by_lane, lane, it) or (lanes.has(lane) and it == stop))
+    }
+  }
+
+  for at, lane in lanes {
+    invariant every other: Lane {
+      every it: (Meters, Stop) {
+        is_listed(by_lane, other, it)
+          == (is_listed(old by_lane, other, it) or (lanes[..at].has(other) and it == stop))
+      }
+    }
+
+    by_lane.get_or_insert(lane, []).push(stop)
+  }
 }
 
 fn sort_along_streets(edit by_lane: Map<Lane, List<(Meters, Stop)>>) {

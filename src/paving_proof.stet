@@ -193,24 +193,28 @@ proof fn a_path_is_legal(
 ) {
   require layout.is_true_to(city), are_sound(city, layout, roles, graph.points, graph.links)
   require graph.is_path(from, links, to), links.size > 0
-  decreases links.size
   claim graph.point(from) is some(start)
     and graph.point(to) is some(end)
     and is_legal_drive(city, start, pieces_of(links), end)
 
   spec map = city.map
   spec link = links[0]
-  if roles[Int(from)] is :depart(_) and links.size > 1 {
-    a_path_is_legal(city, layout, roles, graph, link.to, links[1..], to)
+  a_link_is_allowed(city, layout, roles, graph, link)
+
+  // A path from a pickup first joins a lane that serves it.
+  spec (joined, driven) = if roles[Int(from)] is :depart(_) {
+    (link.to, links[1..])
+  } else {
+    (from, links)
   }
 
-  if roles[Int(from)] is :passing(exit, meters) {
-    a_path_follows_exits(city, layout, roles, graph, exit, meters, from, links, to)
-    spec rest = routes.Route { lanes: lanes_entered(roles, links) }
+  if roles[Int(joined)] is :passing(exit, meters) {
+    a_path_follows_exits(city, layout, roles, graph, exit, meters, joined, driven, to)
+    spec rest = routes.Route { lanes: lanes_entered(roles, driven) }
     spec trip = Trip {
       start: meters,
       lanes: [exit.lane] + rest.lanes,
-      end: last_meters(meters, links),
+      end: last_meters(meters, driven),
     }
 
     routes.a_trip_shows_a_drive_is_legal(

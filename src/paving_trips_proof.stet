@@ -15,9 +15,17 @@ spec fn Paver.has_pickups(self) -> Bool {
 spec fn Paver.has_stop(self, place: Place, stop: Stop) -> Bool {
   is_stop_at(@roles, stop, place) and every lane: Lane {
     if @city.map.can_drive(lane) and place.is_served_by(lane) {
-      @stops.get(lane) is some(stops) and stops.has((place.meters, stop))
+      is_listed(@stops, lane, (place.meters, stop))
     }
   }
+}
+
+spec fn is_listed(
+  by_lane: Map<Lane, List<(Meters, Stop)>>,
+  lane: Lane,
+  stop: (Meters, Stop),
+) -> Bool {
+  by_lane.get(lane) is some(stops) and stops.has(stop)
 }
 
 spec fn joining(from: PointId, to: PointId) -> Link { Link { from, to, pieces: [] } }
@@ -50,10 +58,10 @@ spec fn Paver.joins_departures(self, passings: [Passing]) -> Bool {
   every it in passings { @roads.links.has(joining(it.stop.depart, it.point)) }
 }
 
-// Whether the road goes on from the first `count` of an exit's passings.
+// Whether the road goes on from the first `count` of an exit's passings, once from each point.
 spec fn Paver.leads_on(self, exit: Exit, passings: [Passing], count: Int) -> Bool {
   every i, it in passings {
-    if i < count {
+    if i < count and not (passings.get(i + 1) is some(next) and next.meters == it.meters) {
       @roads.links.has(link_ahead(@city.map, exit, it.point, it.meters, passings, i + 1))
     }
   }
@@ -141,7 +149,6 @@ proof fn from_a_pickup(
 ) {
   require paver.is_finished(), paver.has_stop(origin, first), paver.has_stop(place, stop)
   require any pickup in paver.city.pickups { pickup.place == origin }
-  require origin != place or first == stop
   require is_legal_trip(paver.city, :on_street(origin), trip, :on_street(place))
   claim has_trip(paver.city.map, paver.roads, first.depart, trip, stop.arrive)
 
@@ -174,7 +181,7 @@ proof fn from_a_junction(paver: Paver, id: CopyId, lanes: [Lane], place: Place, 
   require paver.is_finished(), paver.has_stop(place, stop)
   require lanes.size > 1,
     paver.layout.opens(id, lanes[1..]),
-    lanes[lanes.size - 1].street == place.street
+    place.is_served_by(lanes[lanes.size - 1])
   decreases lanes.size
 
   spec map = paver.city.map
@@ -229,7 +236,11 @@ proof fn past_the_stops(
 
   claim has_trip(map, paver.roads, passings[index].point, trip, to)
 
-  if index + 1 < passings.size { past_the_stops(paver, exit, index + 1, lanes, end, to) }
+  if index + 1 < passings.size {
+    past_the_stops(paver, exit, index + 1, lanes, end, to)
+    if passings[index + 1].meters == passings[index].meters { return }
+  }
+
   spec link =
     link_ahead(map, exit, passings[index].point, passings[index].meters, passings, index + 1)
   routes.a_link_leads_into_a_trip(
@@ -243,8 +254,10 @@ proof fn past_the_stops(
 }
 
 proof fn to_a_stop(paver: Paver, exit: Exit, index: Int, last: Int) {
-  require paver.is_ready(), paver.laid.has(exit), 0 <= index <= last < paver.laid[exit].size
-  decreases last - index
+  require paver.is_ready(), paver.laid.has(exit)
+  require 0 <= index < paver.laid[exit].size, 0 <= last < paver.laid[exit].size
+  require index <= last or paver.laid[exit][index].meters == paver.laid[exit][last].meters
+  decreases paver.laid[exit].size - index
 
   spec map = paver.city.map
   spec passings = paver.laid[exit]
@@ -253,11 +266,13 @@ proof fn to_a_stop(paver: Paver, exit: Exit, index: Int, last: Int) {
   spec trip = Trip { start: here.meters, lanes: [exit.lane], end: passings[last].meters }
   claim has_trip(map, paver.roads, here.point, trip, to)
 
-  if index == last {
+  if here.meters == passings[last].meters {
     routes.staying_put_is_a_trip(map, paver.roads, to, trip)
     routes.a_link_leads_into_a_trip(map, paver.roads, joining(here.point, to), trip, trip, to)
   } else {
     to_a_stop(paver, exit, index + 1, last)
+    if passings[index + 1].meters == here.meters { return }
+
     spec link = link_ahead(map, exit, here.point, here.meters, passings, index + 1)
     routes.a_link_leads_into_a_trip(
       map,

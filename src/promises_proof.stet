@@ -3,6 +3,7 @@
 part of routes
 
 import ./roads { meters_of }
+import ./streets { Place }
 import ./turns { Rule }
 
 // The links that cover a trip are as long as its streets, less the parts that it doesn't drive.
@@ -21,6 +22,26 @@ spec fn trip_meters(map: StreetMap, start: Int, lanes: [Lane], end: Int) -> Int 
   behind = if first.direction is :forward { start } else { map.length(first.street) - start }
   ahead = if last.direction is :forward { map.length(last.street) - end } else { end }
   lanes.sum(lane => map.length(lane.street)) - behind - ahead
+}
+
+// A rider never has to cross the street, at either end of a trip. No other lane is ruled out.
+pub proof fn a_trip_keeps_to_the_curbs(city: City, from: Place, trip: Trip, to: Place) {
+  require trip.lanes.size > 0, is_legal(city, trip.lanes)
+  require trip.start == from.meters, trip.end == to.meters
+
+  spec first = trip.lanes[0]
+  spec last = trip.lanes[trip.lanes.size - 1]
+  claim is_legal_trip(city, :on_street(from), trip, :on_street(to))
+    == (is_at_curb(from, first)
+      and is_at_curb(to, last)
+      and (trip.lanes.size > 1 or trip_meters(city.map, trip.start, trip.lanes, trip.end) >= 0))
+}
+
+spec fn is_at_curb(place: Place, lane: Lane) -> Bool {
+  match place.facing {
+    some(direction) => lane == Lane { street: place.street, direction }
+    none => lane.street == place.street
+  }
 }
 
 // A driver never goes the wrong way down a one-way street.
