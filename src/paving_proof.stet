@@ -199,7 +199,6 @@ proof fn a_path_is_legal(
 
   spec map = city.map
   spec link = links[0]
-  a_link_is_allowed(city, layout, roles, graph, link)
 
   // A path from a pickup first joins a lane that serves it.
   spec (joined, driven) = if roles[Int(from)] is :depart(_) {

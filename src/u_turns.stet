@@ -40,14 +40,11 @@ pub fn add_rules(edit rules: Rules, map: StreetMap, policy: Policy) {
   // This comes after the barriers, since one may stop a car before its mandatory U-turn.
   required = required_u_turns(rules, map)
   for junction: JunctionId, _ in map.junctions {
-    invariant every rule in rules.list { is_justified(map, policy, old rules.list, rule) }
     invariant are_banned_before(map, policy, required, rules.list, Int(junction))
 
     if policy.allows_u_turns(map, junction) { continue }
     entries = map.entries(junction)
     for at, lane in entries {
-      invariant every rule in rules.list { is_justified(map, policy, old rules.list, rule) }
-      invariant are_banned_before(map, policy, required, rules.list, Int(junction))
       invariant every it in entries[..at] {
         if is_off_limits(map, policy, it) { required.has(it) or rules.list.has(u_turn_ban(it)) }
       }
