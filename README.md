@@ -85,8 +85,9 @@ collapsing:
 - The command changes no file unless its check of the export has passed.
 
 Also proved, of the step that makes the rules: each U-turn that the export doesn't allow is banned,
-unless a mandatory restriction names it, and the step bans nothing else. So no route takes such a
-U-turn, even by way of a pickup. Whether one that a mandatory restriction names opens is only tested.
+unless a mandatory restriction names it. So no route takes such a U-turn, even by way of a pickup.
+The step adds no other rule, except at barriers. Whether a U-turn that a mandatory restriction names
+should open is only tested.
 
 The claims about the graph are about runs that finish. These are checked on every run instead, and
 a failure would stop the command before it wrote anything: that each pickup lies on its street, that
