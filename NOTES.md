@@ -1,7 +1,13 @@
 # Notes
 
 ## Open questions about the spec
-None.
+1. **Should a mandatory turn into a closed street be lifted for the day?** Deleting the street used to
+   take the restriction with it, and the ticket says that traffic "simply goes around". But rule 1
+   never sends a driver past a mandatory turn, so it still binds: a car that arrives that way can't
+   go on, and routes go around by another approach. That can strand pickups. To lift the turn, take
+   its restriction out of the export.
+2. **Should such a turn be reported?** The ticket calls it no mistake, so it isn't. The only sign of it
+   is any pickup that it strands.
 
 ## Rules that must always hold
 1. The engine never sends a driver through a banned turn, past a mandatory one, through a barrier,
@@ -15,6 +21,8 @@ None.
 7. An export with a mistake in it, or a run that's cut short, never replaces a good graph.
 8. On a two-way street, every route to or from a pickup with a side has the car at that pickup's curb.
 9. No route turns around where the export doesn't allow it, not even by way of a pickup.
+10. No route uses any part of a closed street.
+11. Every pickup on a closed street, or cut off by one, is listed as stranded.
 
 ## Other rules
 
@@ -22,9 +30,10 @@ None.
 - Turning around means leaving a junction back along the street that the car came by. A car never
   turns around in the middle of a street.
 - Under `"u_turns": "junctions"`, the default, a car may turn around at any junction but a bend,
-  where one two-way street just continues as another.
-- Under `"listed"`, it may at a dead end, where that's the only way out of the junction. Only streets
-  and their one-way signs decide that, never restrictions.
+  where one two-way street just continues as another. A junction with a closed street is never a
+  bend.
+- Under either setting, it may at a dead end, where that's the only way out of the junction. Only
+  streets, their one-way signs and their closures decide that, never restrictions.
 - Under either, it also may at a turnaround or a barrier, even at a bend, and where a mandatory
   restriction makes cars do so.
 - A mandatory U-turn is open to every car that arrives by that street, provided that a car on the
@@ -41,6 +50,9 @@ None.
 - Pickups at one spot, meaning the same street and meters, share their points exactly when the same
   directions serve them. They're 0 m apart if any direction serves both. Otherwise it takes a real
   drive.
+- A pickup on a closed street, even at its very end, has the two points that it would have if the
+  street were open, shared in the same way. No link touches them, so it has no route even to a pickup
+  at the same spot, and it's stranded with `no_way_in_or_out`.
 - A car that sets off has no past, so a restriction binds it only if it goes on to drive that
   restriction's first street, or is on it already.
 - A pickup is stranded if a car can't get to its curb from the main network, or back from there.
@@ -57,8 +69,10 @@ None.
   one-way street. There's one report for each street and direction that cars arrive by.
 - No other turn opens in place of a disputed one, so a car that arrives that way can't go on.
 - A dispute with a ban over several streets closes the turn only to cars that the ban applies to.
-- A restriction that begins the wrong way down a one-way street has no effect and isn't reported.
-  Any other counts, even on road that's left out of the graph.
+- A mandatory turn into a closed street still binds, so a car that arrives that way can't go on, or
+  turn around. The closure is no contradiction, and doesn't hide one that the turn has anyway.
+- A restriction that begins on a closed street, or the wrong way down a one-way street, has no effect
+  and isn't reported. Any other counts, even on road that's left out of the graph.
 - A restriction can't name a two-way street that starts and ends at the same junction, since that
   doesn't say which way around is meant. The street has to be split.
 - Only the disputes that a car can drive up to are reported. If two turns of one mandatory
@@ -68,14 +82,16 @@ None.
 - The graph and the map back to real streets share one file, so that they can't come from different
   runs.
 - Road that no car can get to is left out of the graph. A car can come from a pickup, from a circuit,
-  or from a junction that no street leads into.
+  or from a junction that no open street leads into. A junction whose streets are all closed has no
+  point.
 - A junction is collapsed if it has one way in and one way out, unless cars turn around there.
 - A bend that several copies of a junction lead into stays a point.
 
 ### Mistakes and saving
-- These are mistakes in the export: an unknown field, a blank name, an id, a barrier or a turnaround
-  that's listed twice, a name that refers to nothing, a restriction whose streets don't meet, a
-  pickup beyond its street's end, and meters outside 0 to 4,294,967,295.
+- These are mistakes in the export: an unknown field, a blank name, an id, a barrier, a turnaround or
+  a closed street that's listed twice, a name that refers to nothing, a restriction whose streets
+  don't meet, a pickup beyond its street's end, and meters outside 0 to 4,294,967,295. Closing a
+  street excuses none of them.
 - So is any `side` in an export without `drive_on`, even on a one-way street. It's reported once.
 - A mistake in the JSON's shape is reported alone, and all the others together. An unknown value for
   `side`, `drive_on` or `u_turns`, including null, is a mistake in the shape.
