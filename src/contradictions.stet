@@ -31,11 +31,12 @@ pub fn find(city: City, layout: Layout) -> List<Contradiction> {
   found.values()
 }
 
-// The rules on both sides, if a turn is disputed. A one-way street is a side that has no rule.
+// The rules on both sides, if a turn is disputed. A one-way street is a side that has no rule. A
+// closed street is no side, since restrictions may go on naming it.
 fn parties_to_dispute(city: City, under_way: [Progress], lane: Lane) -> List<Progress> {
   requiring = under_way.filter(progress => city.rules.requires(progress, lane))
   if requiring.is_empty() { return [] }
 
   closing = under_way.filter(progress => city.rules.closes(progress, lane))
-  if closing.is_empty() and city.map.is_drivable(lane) { [] } else { requiring + closing }
+  if closing.is_empty() and not city.map.is_wrong_way(lane) { [] } else { requiring + closing }
 }

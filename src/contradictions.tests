@@ -8,8 +8,8 @@ import ./tangled_maps { each_export }
 import ./traffic_law { Leg, is_u_turn, legal_turns, legs_from, named_next }
 
 // The warnings about a crossroads at X, without their quotes.
-fn reported(restrictions: [RestrictionRecord], barriers: Str = "") -> List<Text> {
-  city = city_of("W-A A-X X-B X-C D>X", restrictions, barriers)
+fn reported(restrictions: [RestrictionRecord], barriers: Str = "", closed: Str = "") -> List<Text> {
+  city = city_of("W-A A-X X-B X-C D>X", restrictions, barriers, closed: closed)
   output.warnings(city, conversion.convert(city)).map(line => line.replace(`"`, ""))
 }
 
@@ -48,6 +48,16 @@ test "every dispute is reported in one run" {
       line("AX", "XB", "restriction 1, restriction 2"),
       line("XB", "XC", "restriction 3, restriction 4"),
     ]
+}
+
+test "a closed street is no side in a dispute, and hides none that a car can drive up to" {
+  expect reported([must("1", "AX XB")], closed: "XB") == []
+  expect reported([must("1", "AX DX")], closed: "DX")
+    == [line("AX", "DX", "restriction 1, a one-way street")]
+
+  dispute = [must("1", "AX XB"), ban("2", "AX XB")]
+  expect reported(dispute, closed: "XB") == [line("AX", "XB", "restriction 1, restriction 2")]
+  expect reported(dispute, closed: "AX") == []
 }
 
 // A turn that's both required and illegal for some car, with the restrictions on either side.

@@ -14,7 +14,8 @@ pub data Export {
   pickups: List<PickupRecord> = [],
   drive_on: Side? = none,
   u_turns: u_turns.Setting = :junctions,
-  turnarounds: List<Name> = [],  // junctions where a car may turn around, under either setting
+  turnarounds: List<Name> = [],     // junctions where a car may turn around, under either setting
+  closed_streets: List<Name> = [],  // streets that no car may drive any part of
 }
 
 pub data StreetRecord { id: Name, from: Name, to: Name, meters: Meters, one_way: Bool = false }
@@ -46,6 +47,12 @@ pub fn parse(source: [u8]) -> City {
 pub fn resolve(export: Export) -> City {
   var resolver = Resolver { policy: Policy { setting: export.u_turns } }
   resolver.add_each("street", export.streets, it => it.id, (edit r, it) => r.add_street(it))
+  resolver.add_each(
+    "closed street",
+    export.closed_streets,
+    it => it,
+    (edit r, it) => r.close_street(it),
+  )
   resolver.add_each("barrier", export.barriers, it => it, (edit r, it) => r.add_barrier(it))
   resolver.add_each(
     "turnaround",
@@ -128,6 +135,8 @@ fn Resolver.add_junction(edit self, name: Str) -> JunctionId {
   id
 }
 
+fn Resolver.close_street(edit self, name: Str) { @city.map.close_street(@street_named(name)) }
+
 fn Resolver.add_barrier(edit self, name: Str) { @policy.barriers.add(@junction_named(name)) }
 
 fn Resolver.add_turnaround(edit self, name: Str) { @policy.turnarounds.add(@junction_named(name)) }
@@ -152,8 +161,8 @@ fn Resolver.add_restriction(edit self, record: RestrictionRecord) {
   @city.rules.add(Rule { kind, lanes, restriction: record.id })
 }
 
-// The lane of a street that arrives at a junction, or that leaves it. It may go the wrong way down
-// a one-way street, since real maps ban such turns too.
+// The lane of a street that arrives at a junction, or that leaves it. It may be closed, or go the
+// wrong way down a one-way street, since real maps ban such turns too.
 fn Resolver.lane_at(self, junction: JunctionId, name: Str, is_arriving: Bool) -> Lane {
   id = @street_named(name)
   street = @city.map.streets[id]

@@ -89,6 +89,32 @@ test "a turnaround has to be at a junction, and is listed once" {
   }
 }
 
+test "a closed street has to exist, and is listed once" {
+  expect city_of("A-B B-C", barriers: "X", closed: "AB XY BC AB") fails Mistakes {
+    messages: [
+      `closed street "XY": there's no street "XY"`,
+      `closed street "AB": it's listed twice`,
+      `barrier "X": there's no junction "X"`,
+    ],
+  }
+}
+
+test "`closed_streets` is a list of names" {
+  value = each("null", `"a"`, "[1]", `[" "]`)
+  mistakes = mistakes_in(`{"streets": [], "closed_streets": ` + value + "}")
+  expect mistakes.size == 1 and mistakes[0].starts_with(`"closed_streets`)
+}
+
+test "closing a street excuses no mistake in what names it" {
+  gap = [restriction("r", :ban, "AB CD", "B")]
+  expect city_of("A-B C-D", gap, pickups: [("AB", 101)], closed: "AB") fails Mistakes {
+    messages: [
+      `restriction "r": "CD" has no end at "B"`,
+      `pickup "AB101": it's 101 m along a street of 100 m`,
+    ],
+  }
+}
+
 test "`u_turns` has just two values" {
   expect mistakes_in(`{"streets": [], "u_turns": ` + each(`"junctions"`, `"listed"`) + "}") == []
 

@@ -123,7 +123,7 @@ fn contradiction_record(city: City, contradiction: Contradiction) -> Contradicti
     closed: closed.map(lane => map.streets[lane.street].name),
     restrictions: rules.filter_map(rule => rule.restriction),
     barrier: rules.any(rule => rule.kind is :barrier),
-    one_way: closed.any(lane => not map.is_drivable(lane)),
+    one_way: closed.any(lane => map.is_wrong_way(lane)),
   }
 }
 

@@ -75,3 +75,23 @@ test "pickups at one spot are 0 meters apart if any direction serves both" {
   one_way = curbs_at(30, "A>B")
   expect distance(one_way, 0, 1) == 0 and distance(one_way, 1, 0) == 0
 }
+
+test "a car goes around a closed street, whichever way it's heading" {
+  city = city_of("A-B B-C C-D D-A", pickups: [("AB", 90), ("CD", 10)], closed: "BC")
+  expect distance(city, 0, 1) == 280 and distance(city, 1, 0) == 280
+}
+
+test "a pickup on a closed street has no route, even from its very end or to its own spot" {
+  spot = ("BC", u32(each(0, 50, 100)))
+  city = city_of("A-B B-C C-A", pickups: [spot, ("AB", 100), ("CA", 0)], closed: "BC")
+  other = each(0..3)
+  expect distance(city, 0, other) is none and distance(city, other, 0) is none
+}
+
+test "a mandatory turn into a closed street still binds, so cars come by another street" {
+  streets = "A-X X-B X-C A-D D-X"
+  must = [restriction("r", :mandatory, "AX XB", "X")]
+  pickups: List<(Str, u32)> = [("AX", 90), ("XC", 10)]
+  expect distance(city_of(streets, pickups: pickups, closed: "XB"), 0, 1) == 20
+  expect distance(city_of(streets, must, pickups: pickups, closed: "XB"), 0, 1) == 300
+}

@@ -26,12 +26,14 @@ pub fn city_of(
   pickups: [(Str, u32)] = [],
   u_turns: Setting = :junctions,
   turnarounds: Str = "",
+  closed: Str = "",
 ) -> City {
   export.resolve(Export {
     ..sketch(streets),
     barriers: barriers.words().map(word => copy word),
     u_turns,
     turnarounds: turnarounds.words().map(word => copy word),
+    closed_streets: closed.words().map(word => copy word),
     restrictions: copy restrictions,
     pickups: pickups.map(((street, meters)) => PickupRecord {
       id: "{street}{meters}",

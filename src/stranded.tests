@@ -29,6 +29,16 @@ test "a disputed turn can strand a pickup" {
   expect stranded_in(city_of("A-Z A>B B>C C>A", dispute, pickups: [("BC", 1)])) == ["BC1 no_way_in"]
 }
 
+test "a pickup is stranded if it's on a closed street, or cut off by one" {
+  pickups: List<(Str, u32)> = [("AB", 1), ("AB", 2), ("BC", 0), ("CD", 1)]
+  expect stranded_in(city_of("A-B B-Z B-C C-D C-Y", pickups: pickups, closed: "BC"))
+    == ["BC0 no_way_in_or_out", "CD1 no_way_in_or_out"]
+
+  ring = "A-B B>C C>D D>A"
+  expect stranded_in(city_of(ring, pickups: [("CD", 1)], closed: "BC")) == ["CD1 no_way_in"]
+  expect stranded_in(city_of(ring, pickups: [("CD", 1)], closed: "DA")) == ["CD1 no_way_out"]
+}
+
 test "of two networks with as many pickups, the longer is the main one" {
   expect stranded_in(city_of(each("Y-Z A-B B-C", "A-B B-C Y-Z"), pickups: [("YZ", 1), ("AB", 1)]))
     == ["YZ1 no_way_in_or_out"]

@@ -18,11 +18,18 @@ pub type JunctionId = index of StreetMap.junctions
 pub type StreetId = index of StreetMap.streets
 
 // `lanes` has one lane for each street end here, pointing away from the junction. It includes
-// those that go the wrong way down a one-way street.
+// those that are closed, or go the wrong way down a one-way street.
 pub data Junction { name: Text, lanes: List<Lane> = [] }
 
 // A street runs from one junction to the next, and meets no other street on the way.
-pub data Street { name: Text, from: JunctionId, to: JunctionId, meters: Meters, is_one_way: Bool }
+pub data Street {
+  name: Text,
+  from: JunctionId,
+  to: JunctionId,
+  meters: Meters,
+  is_one_way: Bool,
+  is_closed: Bool = false,
+}
 
 // One direction of a street. Forward is from the street's `from` to its `to`.
 pub data Lane { street: StreetId, direction: Direction }
@@ -55,6 +62,8 @@ pub fn StreetMap.add_street(edit self, take street: Street) {
   @streets.push(street)
 }
 
+pub fn StreetMap.close_street(edit self, id: StreetId) { @streets[id].is_closed = true }
+
 pub fn StreetMap.end_of(self, lane: Lane) -> JunctionId {
   match lane.direction {
     :forward => lane.street.to
@@ -62,8 +71,12 @@ pub fn StreetMap.end_of(self, lane: Lane) -> JunctionId {
   }
 }
 
+pub fn StreetMap.is_wrong_way(self, lane: Lane) -> Bool {
+  lane.direction is :backward and lane.street.is_one_way
+}
+
 pub fn StreetMap.is_drivable(self, lane: Lane) -> Bool {
-  lane.direction is :forward or not lane.street.is_one_way
+  not lane.street.is_closed and not @is_wrong_way(lane)
 }
 
 pub fn StreetMap.has_place(self, place: Place) -> Bool {
@@ -107,6 +120,7 @@ pub fn StreetMap.lanes_serving(self, place: Place) -> List<Lane> {
 
 pub spec fn StreetMap.can_drive(self, lane: Lane) -> Bool {
   @streets.get(Int(lane.street)) is some(street)
+    and not street.is_closed
     and not (street.is_one_way and lane.direction is :backward)
 }
 
