@@ -79,9 +79,11 @@ fn is_dead_end(map: StreetMap, junction: JunctionId) -> Bool {
   exits.all(lane => lane == exits[0])
 }
 
-// Whether one two-way street just continues as another here.
+// Whether one two-way street just continues as another here. Closing one of the two leaves a dead
+// end, and closing a third street doesn't make a bend.
 fn is_bend(map: StreetMap, junction: JunctionId) -> Bool {
-  junction.lanes.size == 2 and junction.lanes.all(lane => not lane.street.is_one_way)
+  junction.lanes.size == 2
+    and junction.lanes.all(lane => not lane.street.is_one_way and not lane.street.is_closed)
 }
 
 // The lanes at whose end a restriction makes cars turn around. A U-turn that's disputed, or that no

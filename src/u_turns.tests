@@ -20,7 +20,7 @@ test "under `listed`, a car turns around at a crossing only if it has a turnarou
   expect turning_at_x(city_of(crossing, barriers: "X", u_turns: :listed)) == "AX BX"
 }
 
-test "only streets and their one-way signs make a dead end" {
+test "one-way signs can make a dead end, but restrictions can't" {
   expect turning_at_x(city_of(each("A-X", "A-X B>X C>X"), u_turns: :listed)) == "AX"
   expect turning_at_x(city_of(each("A-X X>B", "A-X X>X", "X-X"), u_turns: :listed)) == ""
 
@@ -47,4 +47,26 @@ test "a turnaround overrides no restriction or one-way street, and contradicts n
   city = city_of("A-X B-X C-X D>X", signs, u_turns: each(Setting.all), turnarounds: "X")
   expect turning_at_x(city) == "CX"
   expect conversion.convert(city).contradictions.is_empty()
+}
+
+test "under either setting, closing the other ways out makes a dead end" {
+  (streets, closed) = each(("A-X B-X", "BX"), ("A-X B-X X>C D>X", "BX XC"), ("A-X X-X", "XX"))
+  expect turning_at_x(city_of(streets, u_turns: each(Setting.all), closed: closed)) == "AX"
+}
+
+test "a restriction can forbid turning around at a closed street" {
+  sign = each(restriction("r", :ban, "AX AX", "X"), restriction("r", :mandatory, "AX BX", "X"))
+  expect turning_at_x(city_of("A-X B-X", [sign], u_turns: each(Setting.all), closed: "BX")) == ""
+}
+
+test "closing one street of three makes neither a bend nor a dead end" {
+  expect turning_at_x(city_of("A-X B-X C-X", closed: "CX")) == "AX BX"
+  expect turning_at_x(city_of("A-X B-X C-X", u_turns: :listed, closed: "CX")) == ""
+}
+
+test "a mandatory U-turn doesn't open if a closed street keeps every car from following it" {
+  u_turn = [restriction("r", :mandatory, "VW WA AX AX", "W")]
+  streets = "V>W W>A Z-A A-X B-X"
+  expect turning_at_x(city_of(streets, u_turn)) == "AX"
+  expect turning_at_x(city_of(streets, u_turn, closed: each("VW", "WA"))) == ""
 }
