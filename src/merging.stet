@@ -61,7 +61,9 @@ fn used_copies(map: StreetMap, layout: Layout) -> SideTable<CopyId, Bool> {
   var ways_in = SideTable<CopyId, Size>.filled(layout.copies, 0)
   for _, to in layout.starts { ways_in[to] += 1 }
   for id: CopyId, junction in layout.copies {
-    if map.entries(junction.approach.junction).is_empty() { ways_in[id] += 1 }
+    // A junction whose streets are all closed is no way onto the map.
+    is_edge = map.entries(junction.approach.junction).is_empty() and not junction.exits.is_empty()
+    if is_edge { ways_in[id] += 1 }
     for exit in junction.exits { ways_in[exit.to] += 1 }
   }
 

@@ -34,6 +34,11 @@ test "a street that no car can enter is kept only for a pickup on it" {
   expect junctions(city_of("A>B B>C", [ban], pickups: [("BC", 1)])) == "ABC"
 }
 
+test "a junction is left out if all of its streets are closed, but the road beyond one is kept" {
+  expect junctions(city_of("A-B B-C C>D", closed: "BC CD")) == "AB"
+  expect junctions(city_of("A>B B>C", closed: "AB")) == "BC"
+}
+
 // The fewest streets that cars from two copies drive together before their open turns differ.
 fn legs_until_different(layout: Layout, a: CopyId, b: CopyId) -> Int? {
   var pairs = Map.of_pairs([((a, b), 0)]), done = 0
