@@ -5,7 +5,7 @@ import ./model_car { all_cars }
 import ./output { ContradictionRecord }
 import ./sketch { city_of, restriction }
 import ./tangled_maps { each_export }
-import ./traffic_law { Leg, is_u_turn, legal_turns, legs_from, named_next }
+import ./traffic_law { Leg, is_illegal_anyway, is_u_turn, legs_from, named_next }
 
 // The warnings about a crossroads at X, without their quotes.
 fn reported(restrictions: [RestrictionRecord], barriers: Str = "", closed: Str = "") -> List<Text> {
@@ -69,7 +69,7 @@ fn disputes_after(map: Export, route: [Leg]) -> List<Dispute> {
   for into in legs_from(map, from.end()) {
     requiring =
       map.restrictions.filter(it => it.kind is :mandatory and named_next(map, it, route).has(into))
-    if requiring.is_empty() or legal_turns(map, route).has(into) { continue }
+    if requiring.is_empty() or not is_illegal_anyway(map, route, into) { continue }
 
     closing = map.restrictions.filter(it => match it.kind {
       :ban => named_next(map, it, route).has(into)

@@ -6,7 +6,8 @@ import ./output { LinkRecord, PieceRecord, PointRecord }
 import ./random_maps { each_small_export, longest_restriction }
 import ./tangled_maps { each_export }
 import ./traffic_law {
-  Leg, is_u_turn, legal_routes, legal_turns, legs_of, may_turn_around, named_next, serves,
+  Leg, is_closed, is_illegal_anyway, is_u_turn, legal_routes, legal_turns, legs_of, may_turn_around,
+  named_next, serves,
 }
 
 const most_legs = longest_restriction + 1
@@ -252,9 +253,12 @@ test "pickups at one spot share their points exactly when the same directions se
 ) {
   map = each_export(seed)
   stops = document_for(map).pickups
+
+  // A pickup on a closed street keeps the points that it has when the street is open.
+  all_open = Export { ..map, closed_streets: [] }
   for i, a in map.pickups {
     for j, b in map.pickups {
-      are_alike = cars_leaving(map, a) == cars_leaving(map, b)
+      are_alike = cars_leaving(all_open, a) == cars_leaving(all_open, b)
       expect (stops[i].depart == stops[j].depart) == are_alike
       expect (stops[i].arrive == stops[j].arrive) == are_alike
     }
@@ -297,7 +301,7 @@ test "a turn is reported if it's required but illegal, with the restrictions tha
     last = route[route.size - 1]
     for restriction in map.restrictions.filter(it => it.kind is :mandatory) {
       for required in named_next(map, restriction, route) {
-        if legal_turns(map, route).has(required) { continue }
+        if not is_illegal_anyway(map, route, required) { continue }
         disputed.add((last.end(), last.street.id, required.street.id))
         here = reports.filter(it => it.at == last.end() and it.from == last.street.id)
         expect here.size == 1 and here[0].restrictions.has(restriction.id)
@@ -309,9 +313,9 @@ test "a turn is reported if it's required but illegal, with the restrictions tha
     == disputed
 }
 
-test "a restriction that begins the wrong way down a one-way street changes nothing" (seed: u64) {
+test "a restriction that begins on a closed street, or the wrong way, changes nothing" (seed: u64) {
   map = each_export(seed)
-  binding = map.restrictions.filter(it => not legs_of(map, it)[0].is_wrong_way())
+  binding = map.restrictions.filter(it => legs_of(map, it)[0].is_open(map))
   expect document_for(map) == document_for(Export { ..map, restrictions: binding })
 }
 
@@ -391,6 +395,70 @@ test "the graph turns around only where cars may, or where some car is really ma
     for leg in drivable_legs(map) {
       is_piece = leg.street.id == piece.street and leg.is_forward == (piece.direction is :forward)
       if is_piece and not may_turn_around(map, leg) { expect forced.has(leg) }
+    }
+  }
+}
+
+test "no link covers a closed street or touches a pickup on one, which is stranded" (seed: u64) {
+  map = each_export(seed)
+  graph = document_for(map)
+  for link in graph.links {
+    expect not link.streets.any(piece => is_closed(map, piece.street))
+  }
+
+  for index, pickup in map.pickups {
+    if not is_closed(map, pickup.street) { continue }
+    stop = graph.pickups[index]
+    expect stop.depart != stop.arrive
+    expect not graph.links.any(link => link.from == stop.depart or link.to == stop.arrive)
+    expect graph.stranded.has(output.StrandedRecord {
+      pickup: pickup.id,
+      reason: :no_way_in_or_out,
+    })
+  }
+}
+
+test "every point at a junction has a link" (seed: u64) {
+  graph = document_for(each_export(seed))
+  for point in graph.points.filter(point => point.junction is not none) {
+    expect graph.links.any(link => link.from == point.id or link.to == point.id)
+  }
+}
+
+// The export with its closed streets deleted by hand, along with all that names them.
+fn without_closed_streets(map: Export) -> Export {
+  streets = map.streets.filter(it => not is_closed(map, it.id))
+  junctions = Set.of(streets.flat_map(it => [it.from, it.to]))
+
+  // Deleting a street can leave a bend, and closing one can't.
+  var turnarounds = Set.of(map.turnarounds)
+  for street in map.streets.filter(it => is_closed(map, it.id)) {
+    if map.u_turns is :junctions { turnarounds.extend([street.from, street.to]) }
+  }
+
+  Export {
+    ..map,
+    streets,
+    closed_streets: [],
+    barriers: map.barriers.filter(name => junctions.has(name)),
+    turnarounds: turnarounds.keys().filter(name => junctions.has(name)),
+    restrictions: map.restrictions.filter(it => not it.streets.any(id => is_closed(map, id))),
+    pickups: map.pickups.filter(it => not is_closed(map, it.street)),
+  }
+}
+
+test "closing streets leaves the same shortest trips as deleting them" (seed: u64) {
+  var map = each_small_export(seed)
+
+  // A mandatory turn into a closed street still binds, where a deleted one wouldn't.
+  map.restrictions = map.restrictions.filter(it => {
+    it.kind is :ban or not it.streets[1..].any(id => is_closed(map, id))
+  })
+
+  (closed, deleted) = (document_for(map), document_for(without_closed_streets(map)))
+  for from in deleted.pickups {
+    for to in deleted.pickups {
+      expect closed.distance(from.id, to.id) == deleted.distance(from.id, to.id)
     }
   }
 }

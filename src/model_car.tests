@@ -23,7 +23,7 @@ pub fn cars_leaving(map: Export, pickup: PickupRecord) -> List<Car> {
 }
 
 pub fn drivable_legs(map: Export) -> List<Leg> {
-  map.streets.flat_map(street => legs_on(street)).filter(leg => not leg.is_wrong_way())
+  map.streets.flat_map(street => legs_on(street)).filter(leg => leg.is_open(map))
 }
 
 pub fn Car.moves(self, map: Export) -> List<Move> {

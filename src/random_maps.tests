@@ -60,7 +60,21 @@ pub fn each_law(take map: Export, seed: u64) -> Export {
   map
 }
 
-pub fn each_small_export(seed: u64) -> Export { each_law(random_export(seed), seed) }
+// Runs the test that calls it on a map as it is, and again with some of its streets closed.
+pub fn each_closure(take map: Export, seed: u64) -> Export {
+  if each(true, false) { return map }
+
+  var rng = random.new(seed +% 1)
+  for _ in 0..1 + rng.below(3) {
+    map.closed_streets.push_unique(any_street(edit rng, map.streets).id)
+  }
+
+  map
+}
+
+pub fn each_small_export(seed: u64) -> Export {
+  each_closure(each_law(random_export(seed), seed), seed)
+}
 
 fn any_street(edit rng: random.Rng, streets: [StreetRecord]) -> StreetRecord {
   streets[rng.below(streets.size)]

@@ -3,14 +3,15 @@
 // only many streets later. Some maps fall into districts, which compete to be the main network.
 import random { Rng }
 import ./export { Export, PickupRecord, RestrictionRecord, StreetRecord }
-import ./random_maps { each_law, random_export }
+import ./random_maps { each_closure, each_law, random_export }
 import ./traffic_law { Leg, is_u_turn, legs_from, legs_on }
 
 const longest_restriction = 12
 
 // Runs the test that calls it on a small map, and again on a tangled one.
 pub fn each_export(seed: u64) -> Export {
-  each_law(if each(true, false) { random_export(seed) } else { tangled_export(seed) }, seed)
+  map = if each(true, false) { random_export(seed) } else { tangled_export(seed) }
+  each_closure(each_law(map, seed), seed)
 }
 
 pub fn tangled_export(seed: u64) -> Export {

@@ -15,6 +15,12 @@ pub fn Leg.end(self) -> Str {
 
 pub fn Leg.is_wrong_way(self) -> Bool { @street.one_way and not @is_forward }
 
+pub fn is_closed(map: Export, street: Str) -> Bool { map.closed_streets.any(id => id == street) }
+
+pub fn Leg.is_open(self, map: Export) -> Bool {
+  not @is_wrong_way() and not is_closed(map, @street.id)
+}
+
 pub fn legs_on(street: StreetRecord) -> List<Leg> {
   [Leg { street, is_forward: true }, Leg { street, is_forward: false }]
 }
@@ -74,10 +80,16 @@ pub fn legal_turns(map: Export, route: [Leg]) -> List<Leg> {
   turns
 }
 
-// The same, by just the one-way streets, the barriers and the restrictions.
+// Whether a turn would be illegal even if the street that it leads into were open.
+pub fn is_illegal_anyway(map: Export, route: [Leg], into: Leg) -> Bool {
+  closed_streets = map.closed_streets.filter(id => id != into.street.id)
+  not legal_turns(Export { ..map, closed_streets }, route).has(into)
+}
+
+// The legal turns by just the one-way and closed streets, the barriers and the restrictions.
 fn signed_turns(map: Export, route: [Leg]) -> List<Leg> {
   last = route[route.size - 1]
-  var turns = legs_from(map, last.end()).filter(leg => not leg.is_wrong_way())
+  var turns = legs_from(map, last.end()).filter(leg => leg.is_open(map))
   if has_barrier(map, last.end()) { turns.retain(leg => is_u_turn(last, leg)) }
 
   for restriction in map.restrictions {
@@ -96,10 +108,9 @@ pub fn may_turn_around(map: Export, from: Leg) -> Bool {
   if has_barrier(map, from.end()) or map.turnarounds.any(name => name == from.end()) { return true }
 
   legs = legs_from(map, from.end())
-  match map.u_turns {
-    :junctions => legs.size != 2 or legs.any(leg => leg.street.one_way)
-    :listed => legs.all(leg => leg.is_wrong_way() or is_u_turn(from, leg))
-  }
+  is_dead_end = legs.all(leg => not leg.is_open(map) or is_u_turn(from, leg))
+  is_bend = legs.size == 2 and legs.all(leg => not leg.street.one_way)
+  is_dead_end or (map.u_turns is :junctions and not is_bend)
 }
 
 // Whether a car can follow some mandatory restriction through a U-turn at the end of this leg.
@@ -121,14 +132,14 @@ fn obeys_signs(map: Export, route: [Leg]) -> Bool {
     if not signed_turns(map, route[..i]).has(route[i]) { return false }
   }
 
-  not route[0].is_wrong_way()
+  route[0].is_open(map)
 }
 
 // Every legal route of 1 to `most_legs` legs that begins on one of these streets.
 pub fn legal_routes(map: Export, first: [StreetRecord], most_legs: Int) -> List<List<Leg>> {
   var routes = List<List<Leg>>()
   for leg in first.flat_map(street => legs_on(street)) {
-    if not leg.is_wrong_way() { routes.push([leg]) }
+    if leg.is_open(map) { routes.push([leg]) }
   }
 
   var done = 0
