@@ -189,8 +189,8 @@ test "the README's example" with scenarios {
   })
 }
 
-// A block with a dead end off one corner, and a hotel, a cafe and a kiosk at one spot.
-fn block(fields: Str, more_pickups: Str = "") -> Text {
+// A block with a dead end off one corner.
+fn block_with(fields: Str, pickups: Str) -> Text {
   streets = `
     "streets": [
       {"id": "main", "from": "A", "to": "B", "meters": 100},
@@ -200,24 +200,32 @@ fn block(fields: Str, more_pickups: Str = "") -> Text {
       {"id": "spur", "from": "B", "to": "E", "meters": 200}
     ]
     `
+  "\{{fields} {streets}, \"pickups\": [{pickups}]}"
+}
+
+// The block, with a hotel, a cafe and a kiosk at one spot.
+fn block(fields: Str, more_pickups: Str = "") -> Text {
   pickups = `
     {"id": "hotel", "street": "main", "meters": 30, "side": "right"},
     {"id": "cafe", "street": "main", "meters": 30, "side": "left"},
     {"id": "kiosk", "street": "main", "meters": 30}
     `
-  "\{{fields} {streets}, \"pickups\": [{pickups}{more_pickups}]}"
+  block_with(fields, pickups + more_pickups)
 }
 
 const listed = `"drive_on": "right", "u_turns": "listed",`
 const no_u_at_c = `{"id": "no-u-at-C", "kind": "ban", "streets": ["east", "east"], "at": "C"}`
 const no_u_at_e = `{"id": "no-u-at-E", "kind": "ban", "streets": ["spur", "spur"], "at": "E"}`
 
-// Converts the block, and checks that the kiosk is 0 meters to and from both curbs.
-fn convert_block(source: Str, stderr: Str = "") -> Document {
+fn convert_town(source: Str, stderr: Str = "") -> Document {
   write_file("town.json", source)
   expect run_command("town.json --out graph.json") == CommandResult { stderr }
+  json.decode_strict<Document>(read_file("graph.json") else panic("there's no graph"))
+}
 
-  graph = json.decode_strict<Document>(read_file("graph.json") else panic("there's no graph"))
+// Converts the block, and checks that the kiosk is 0 meters to and from both curbs.
+fn convert_block(source: Str, stderr: Str = "") -> Document {
+  graph = convert_town(source, stderr)
   for curb in ["hotel", "cafe"] {
     expect graph.distance("kiosk", curb) == 0 and graph.distance(curb, "kiosk") == 0
   }
@@ -317,4 +325,104 @@ test "a one-way street serves both curbs" with scenarios {
   with_tool(() => {
     expect run_command("", input: ring) == CommandResult { stdout: one_way_ring_graph }
   })
+}
+
+const hotel_and_bank = `
+  {"id": "hotel", "street": "main", "meters": 30},
+  {"id": "bank", "street": "back", "meters": 50}
+  `
+
+fn at_curbs(hotel_side: Str, bank_side: Str) -> Text {
+  hotel_and_bank
+    .replace("30", `30, "side": ` + json.quote(hotel_side))
+    .replace("50", `50, "side": ` + json.quote(bank_side))
+}
+
+test "cars go around a closed street, and turn around at the dead ends that it leaves"
+    with scenarios {
+  no_west = `"closed_streets": ["west"],`
+  no_spur = `"closed_streets": ["spur"], "drive_on": "right",`
+  bans = `
+    "restrictions": [
+      {"id": "no-main-east", "kind": "ban", "streets": ["main", "east"], "at": "B"},
+      {"id": "no-west-main", "kind": "ban", "streets": ["west", "main"], "at": "A"}
+    ],
+    `
+  cases: List<(Text, Int, Int)> = [
+    (block_with(no_west, hotel_and_bank), 180, 180),
+    (block_with(no_west + listed, at_curbs("right", "right")), 180, 340),
+    (block_with(no_west + bans, hotel_and_bank), 580, 180),
+    (block_with(no_spur, at_curbs("right", "left")), 280, 360),
+  ]
+
+  with_tool(
+    () => for (source, to_bank, to_hotel) in cases {
+      graph = convert_town(source)
+      expect graph.distance("hotel", "bank") == to_bank
+      expect graph.distance("bank", "hotel") == to_hotel
+      expect graph.stranded == []
+    }
+  )
+}
+
+test "a pickup at the very end of a closed street is stranded" with scenarios {
+  kiosk = `, {"id": "kiosk", "street": "east", "meters": 0}`
+  source = block_with(`"closed_streets": ["east"],`, hotel_and_bank + kiosk)
+  with_tool(() => {
+    graph = convert_town(source, stderr: "plain-roads: 1 pickup of 3 left stranded\n")
+    expect graph.distance("hotel", "bank") == 140 and graph.distance("bank", "hotel") == 140
+    expect graph.distance("hotel", "kiosk") is none and graph.distance("kiosk", "hotel") is none
+    expect graph.stranded == [output.StrandedRecord { pickup: "kiosk", reason: :no_way_in_or_out }]
+  })
+}
+
+test "a closed street that's unknown or listed twice exits with 1" with scenarios {
+  cases = [
+    (`["west", "Nowhere"]`, `closed street "Nowhere": there's no street "Nowhere"`),
+    (`["spur", "west", "spur"]`, `closed street "spur": it's listed twice`),
+  ]
+
+  with_tool(
+    () => for (closed, message) in cases {
+      expect run_command("", input: block_with("\"closed_streets\": {closed},", hotel_and_bank))
+        == CommandResult { exit_code: 1, stderr: "plain-roads: {message}\n" }
+    }
+  )
+}
+
+const open_ring_graph = `
+  {
+    "points": [
+      {"id":0,"street":"up","meters":30},
+      {"id":1,"street":"up","meters":30},
+      {"id":2,"street":"up","meters":30}
+    ],
+    "links": [
+      {"id":0,"from":2,"to":1,"meters":0,"streets":[]},
+      {"id":1,"from":2,"to":2,"meters":220,"streets":[{"street":"up","direction":"forward","from_meters":30,"to_meters":100},{"street":"down","direction":"forward","from_meters":0,"to_meters":120},{"street":"up","direction":"forward","from_meters":0,"to_meters":30}]},
+      {"id":2,"from":0,"to":2,"meters":0,"streets":[]}
+    ],
+    "pickups": [
+      {"id":"hotel","depart":0,"arrive":1}
+    ],
+    "stranded": [],
+    "contradictions": []
+  }
+
+  `
+
+test "an empty list of closed streets changes nothing" with scenarios {
+  ring = `
+    "streets": [
+      {"id": "up", "from": "A", "to": "B", "meters": 100, "one_way": true},
+      {"id": "down", "from": "B", "to": "A", "meters": 120, "one_way": true}
+    ],
+    "pickups": [{"id": "hotel", "street": "up", "meters": 30}]
+    `
+  with_tool(
+    () => for fields in ["", `"closed_streets": [],`] {
+      expect run_command("", input: "\{{fields} {ring}}")
+        == CommandResult { stdout: open_ring_graph }
+    }
+  )
 }

@@ -65,6 +65,12 @@ def with_local_laws(city):
     }
 
 
+def with_closures(city):
+    """The same city with one street in fifty closed."""
+    closed = rng.sample(city["streets"], len(city["streets"]) // 50)
+    return {**city, "closed_streets": [street["id"] for street in closed]}
+
+
 def street_ends(streets):
     """For each junction, its streets and where they lead."""
     ends = defaultdict(list)
@@ -97,13 +103,18 @@ def distances_on_map(city, origin):
             required[it["at"], it["streets"][0]].add(it["streets"][1])
 
     turnarounds = set(city.get("turnarounds", []))
+    closed = set(city.get("closed_streets", []))
+
+    def may_leave(at, street):
+        return street["id"] not in closed and (street["from"] == at or not street["one_way"])
 
     def may_turn_around(at, name):
         if at in turnarounds or name in required.get((at, name), []):
             return True
-        if city.get("u_turns") == "listed":
-            return all(it["id"] == name or it["one_way"] and it["from"] != at for it, _ in ends[at])
-        return len(ends[at]) != 2 or any(it["one_way"] for it, _ in ends[at])
+        if all(it["id"] == name or not may_leave(at, it) for it, _ in ends[at]):
+            return True
+        is_bend = len(ends[at]) == 2 and not any(it["one_way"] for it, _ in ends[at])
+        return city.get("u_turns") != "listed" and not is_bend
 
     def next_steps(state):
         before, name, start = state
@@ -111,7 +122,7 @@ def distances_on_map(city, origin):
         at = street["to"] if start == street["from"] else street["from"]
         for following, _ in ends[at]:
             into = following["id"]
-            if following["one_way"] and following["from"] != at:
+            if not may_leave(at, following):
                 continue
             if (into != name) if at in barriers else (into == name and not may_turn_around(at, name)):
                 continue
@@ -131,7 +142,7 @@ def distances_on_map(city, origin):
 
     home = streets[origin["street"]]
     starts = [home["from"]] if home["one_way"] else [home["from"], home["to"]]
-    starts = [it for it in starts if serves(origin, it)]
+    starts = [it for it in starts if serves(origin, it) and may_leave(it, home)]
     best = shortest([(-along(origin, it), ("", home["id"], it)) for it in starts], next_steps)
 
     pickups_on, found = defaultdict(list), {}
@@ -168,6 +179,10 @@ def check_grid(city):
     served = {it["id"] for it in city["pickups"]} - stranded
     assert 0 < len(stranded) < len(served) / 10, len(stranded)
 
+    closed = set(city.get("closed_streets", []))
+    assert not any(it["street"] in closed for link in graph["links"] for it in link["streets"])
+    assert all(it["id"] in stranded for it in city["pickups"] if it["street"] in closed)
+
     for index in rng.sample(range(len(city["pickups"])), 3):
         origin = city["pickups"][index]
         expected = distances_on_map(city, origin)
@@ -194,4 +209,6 @@ def check_long_road(count):
 grid = grid_city(int(sys.argv[1]) if len(sys.argv) > 1 else 150)
 check_grid(grid)
 check_grid(with_local_laws(grid))
+check_grid(with_closures(grid))
+check_grid(with_closures(with_local_laws(grid_city(60))))
 check_long_road(30_000)
