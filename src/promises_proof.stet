@@ -53,6 +53,55 @@ pub proof fn no_route_goes_the_wrong_way(city: City, route: [Lane], at: Size) {
   each_turn_is_allowed(city, [], route, at)
 }
 
+// No link covers any part of a closed street, so no route does.
+pub proof fn no_link_covers_a_closed_street(city: City, graph: Roads, link: Link, piece: Piece) {
+  require is_true_to(city, graph), graph.links.has(link), link.pieces.has(piece)
+  claim not city.map.is_closed(piece.lane.street)
+
+  spec path = GraphPath { from: link.from, links: [link], to: link.to }
+  prove graph.is_path(path.from, path.links, path.to)
+  prove pieces_of(path.links) == link.pieces
+  prove every trip: Trip {
+    if is_legal(city, trip.lanes)
+        and covers(city.map, link.pieces, trip.start, trip.lanes, trip.end) {
+      not city.map.is_closed(piece.lane.street)
+    }
+  } by {
+    pieces_are_on_the_lanes(city.map, link.pieces, trip.start, trip.lanes, trip.end)
+    no_route_uses_a_closed_street(city, trip.lanes)
+  }
+}
+
+// No drive begins or ends at a pickup on a closed street, even one at its very end.
+pub proof fn no_drive_serves_a_closed_street(
+  city: City,
+  graph: Roads,
+  pickup: Size,
+  path: GraphPath,
+) {
+  require is_true_to(city, graph), pickup < city.pickups.size
+  require city.map.is_closed(city.pickups[pickup].place.street)
+  require graph.is_path(path.from, path.links, path.to), not pieces_of(path.links).is_empty()
+  claim path.from != graph.stops[pickup].depart and path.to != graph.stops[pickup].arrive
+
+  prove every trip: Trip {
+    if is_legal(city, trip.lanes) {
+      every lane in trip.lanes { not city.map.is_closed(lane.street) }
+    }
+  } by {
+    no_route_uses_a_closed_street(city, trip.lanes)
+  }
+}
+
+proof fn no_route_uses_a_closed_street(city: City, route: [Lane]) {
+  require is_legal(city, route)
+  claim every lane in route { not city.map.is_closed(lane.street) }
+
+  prove every at in 0..route.size { not city.map.is_closed(route[at].street) } by {
+    each_turn_is_allowed(city, [], route, at)
+  }
+}
+
 // A driver never drives all of a ban's lanes in a row, anywhere in a route, whatever else is
 // mandatory.
 pub proof fn no_route_has_a_banned_turn(city: City, route: [Lane], ban: Rule, at: Size) {
@@ -105,6 +154,23 @@ proof fn each_turn_is_allowed(city: City, past: [Lane], route: [Lane], at: Int) 
 
   if at == 0 { return }
   each_turn_is_allowed(city, past + [route[0]], route[1..], at - 1)
+}
+
+proof fn pieces_are_on_the_lanes(
+  map: StreetMap,
+  pieces: [Piece],
+  start: Int,
+  lanes: [Lane],
+  end: Int,
+) {
+  decreases pieces.size
+  claim if covers(map, pieces, start, lanes, end) {
+    every piece in pieces { lanes.has(piece.lane) }
+  }
+
+  if pieces.size == 0 or lanes.size == 0 { return }
+  pieces_are_on_the_lanes(map, pieces[1..], pieces[0].end, lanes, end)
+  pieces_are_on_the_lanes(map, pieces[1..], pieces[0].end, lanes[1..], end)
 }
 
 proof fn links_add_up(links: [Link]) {

@@ -124,6 +124,10 @@ pub spec fn StreetMap.can_drive(self, lane: Lane) -> Bool {
     and not (street.is_one_way and lane.direction is :backward)
 }
 
+pub spec fn StreetMap.is_closed(self, id: StreetId) -> Bool {
+  @streets.get(Int(id)) is some(street) and street.is_closed
+}
+
 // The junction where a lane starts.
 pub spec fn StreetMap.tail(self, lane: Lane) -> JunctionId? { tail_of(@streets, lane) }
 

@@ -14,6 +14,25 @@ spec fn is_off_limits(map: StreetMap, policy: Policy, lane: Lane) -> Bool {
     }
 }
 
+// Closing a street never takes a U-turn away by making a bend. Where it leaves no other way out, a
+// car may turn around under either setting.
+pub proof fn a_closed_street_traps_no_car(
+  map: StreetMap,
+  policy: Policy,
+  lane: Lane,
+  closed: Lane,
+) {
+  require map.is_closed(closed.street), map.tail(closed) == map.head(lane)
+  claim if policy.setting is :junctions { not is_off_limits(map, policy, lane) }
+  claim if every exit: Lane {
+    if map.tail(exit) == map.head(lane) and exit != lane.reversed() {
+      map.is_closed(exit.street) or map.is_wrong_way(exit)
+    }
+  } {
+    not is_off_limits(map, policy, lane)
+  }
+}
+
 spec fn has_other_exit(map: StreetMap, exit: Lane) -> Bool {
   any other: Lane {
     other != exit and map.can_drive(other) and map.tail(other) == map.tail(exit)
