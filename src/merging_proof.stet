@@ -144,7 +144,6 @@ proof fn merging_keeps_the_routes(
 
   claim merged.is_true_to(city)
 
-  prove stands_for(layout, merged, leaders, new_ids)
   prove every index, junction in merged.copies {
     every i, exit in junction.exits {
       city.map.tail(exit.lane) == junction.approach.junction and merged.is_safe(city, exit)
