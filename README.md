@@ -43,13 +43,14 @@ strings, and meters are whole numbers. See [the example](examples/divided_road.j
 | `streets` | `id`, `from`, `to`, `meters`, and optionally `one_way`. A street runs from one junction to the next, and streets meet where they name the same junction |
 | `barriers` | The name of a junction that no car can pass through. A car can turn around there |
 | `turnarounds` | The name of a junction where a car may turn around, unless a restriction or a one-way street forbids it |
+| `closed_streets` | The id of a street that no car may drive any part of. Restrictions and pickups may go on naming it. Its pickups are stranded, and **a mandatory turn into it still binds**, so cars go around by another approach |
 | `restrictions` | `id`, `kind`, two or more `streets` in driving order, and `at`, the junction between the first two. A `"ban"` forbids driving all of them in a row. `"mandatory"` makes a car that drives the first follow the rest. For a U-turn, name the same street twice |
 | `pickups` | `id`, `street`, `meters` from that street's `from`, and optionally `side`: `"left"` or `"right"`, looking from `from` toward `to` |
 
 | Setting | Values |
 |-|-|
 | `drive_on` | `"left"` or `"right"`, and needed if any pickup has a `side`. On a two-way street, a car arrives at and leaves such a pickup only with it on the driving side. A one-way street serves both curbs |
-| `u_turns` | `"junctions"`, the default, lets a car turn around at any junction but a bend. `"listed"` lets it only at a dead end. Under both, it also may at a turnaround or a barrier, and where a mandatory restriction makes cars do so |
+| `u_turns` | `"junctions"`, the default, lets a car turn around at any junction but a bend. `"listed"` lets it only at a dead end. Under both, it also may at a turnaround or a barrier, and where a mandatory restriction makes cars do so. Closing a street can make a dead end, under both, and never makes a bend |
 
 ## The graph
 
@@ -68,15 +69,17 @@ them, and a link may lead back to its own point.
 
 ## What's proved and what's tested
 
-The proofs start from the export once its names have been looked up, with each pickup's side as the
-way that a car has to face, and its restrictions, barriers and forbidden U-turns as one list of
-rules. They end at the graph that's handed to the JSON writer.
+The proofs start from the export once its names have been looked up, with its closed streets marked,
+each pickup's side as the way that a car has to face, and its restrictions, barriers and forbidden
+U-turns as one list of rules. They end at the graph that's handed to the JSON writer.
 [src/routes.stet](src/routes.stet) has their terms, and the files named `*_proof.stet` their steps.
 
 Proved, for every map and for routes of any length, through copying, merging, attaching pickups and
 collapsing:
 - Every route in the graph is legal. It never goes the wrong way down a one-way street, drives all
   of a ban, or leaves a mandatory turn or a barrier by another way. So a disputed turn stays closed.
+- No link covers any part of a closed street, and no route that covers any road begins or ends at a
+  pickup on one.
 - Every route to or from a pickup has the car facing the way that its curb needs.
 - Every legal route between two pickups is in the graph, from one's `depart` to the other's `arrive`.
 - A route's links list just the road that it drives, in order, and add up to its length in meters.
@@ -86,8 +89,9 @@ collapsing:
 
 Also proved, of the step that makes the rules: each U-turn that the export doesn't allow is banned,
 unless a mandatory restriction names it. So no route takes such a U-turn, even by way of a pickup.
-The step adds no other rule, except at barriers. Whether a U-turn that a mandatory restriction names
-should open is only tested.
+The step adds no other rule, except at barriers. It bans no U-turn at a dead end that a closed street
+leaves, or under `"junctions"` at any junction with a closed street. Whether a U-turn that a
+mandatory restriction names should open is only tested.
 
 The claims about the graph are about runs that finish. These are checked on every run instead, and
 a failure would stop the command before it wrote anything: that each pickup lies on its street, that
@@ -95,18 +99,20 @@ no dropped copy of a junction is still needed, and that every index is in range.
 
 Only tested:
 - **Reading the export, making the other rules from it and writing the JSON.** That includes which
-  way a car faces for a `side`, and which pickups share their points. On random maps of up to 20
-  streets, with restrictions of up to 12, the written graph is compared with a slow model that reads
-  only the export. Each map is tried with and without sides, turnarounds and `u_turns`. That covers
-  routes of any length, with their streets and meters and where each point is. On maps of up to 7
-  streets, the routes of up to 5 are also listed and compared one by one.
+  streets are marked as closed, which way a car faces for a `side`, and which pickups share their
+  points. On random maps of up to 20 streets, with restrictions of up to 12, the written graph is
+  compared with a slow model that reads only the export. Each map is tried with and without sides,
+  turnarounds and `u_turns`, and with and without closed streets. That covers routes of any length,
+  with their streets and meters and where each point is. On maps of up to 7 streets, the routes of
+  up to 5 are also listed and compared one by one.
 - **Contradictions.** On the same maps, every field of every report is the model's.
 - **Stranded pickups.** The list and its reasons are the model's, for one of the best networks if
-  several tie. On the small maps, the other pickups can all reach each other.
+  several tie. On the small maps, the other pickups can all reach each other. A pickup on a closed
+  street is always listed, and has no link, even of 0 meters.
 - **The graph's size.** No two copies of a junction are alike, and just the road that no car can get
   to is left out. A junction with one link in and one out is left only on a ring or to turn around.
 - **A large map.** On a city of 89,000 streets, the built program's shortest distances from three
   pickups to all the others match a separate search of the export, and again with sides under
-  `"listed"`.
+  `"listed"`, and with one street in fifty closed.
 - **Saving.** After a simulated kill, power cut or disk failure, `--out` holds the old graph or the
   new one. It never replaces the export, whether that's named, redirected or piped in.
