@@ -69,46 +69,52 @@ them, and a link may lead back to its own point.
 
 ## What's proved and what's tested
 
-The proofs start from the export once its names have been looked up, with its closed streets marked,
-each pickup's side as the way that a car has to face, and its restrictions, barriers and forbidden
-U-turns as one list of rules. They end at the graph that's handed to the JSON writer.
-[src/routes.stet](src/routes.stet) has their terms, and the files named `*_proof.stet` their steps.
+The proofs cover the work between reading the export and writing the JSON. **Reading and writing are
+only tested**, including that each restriction and barrier becomes the right rule. So each promise
+below holds for the map and the rules as they were read.
 
-Proved, for every map and for routes of any length, through copying, merging, attaching pickups and
-collapsing:
+Proved, for every map and for routes of any length:
 - Every route in the graph is legal. It never goes the wrong way down a one-way street, drives all
-  of a ban, or leaves a mandatory turn or a barrier by another way. So a disputed turn stays closed.
+  of a ban, leaves a mandatory turn or passes a barrier. So a disputed turn stays closed.
+- No route turns around in the middle of a street, or at a junction where the export doesn't allow
+  it. The exception is a U-turn that a mandatory restriction names: when that opens is only tested.
+- Neither `u_turns` setting bans a U-turn that it should allow. So a car may turn around at a dead end
+  that a closed street leaves, unless a restriction forbids it, and a closure never makes a bend.
 - No link covers any part of a closed street, and no route that covers any road begins or ends at a
   pickup on one.
-- Every route to or from a pickup has the car facing the way that its curb needs.
+- Every route to or from a pickup has the car facing the way that its curb needs. Working out that
+  way from `side` and `drive_on` is only tested.
 - Every legal route between two pickups is in the graph, from one's `depart` to the other's `arrive`.
 - A route's links list just the road that it drives, in order, and add up to its length in meters.
-  The claim doesn't count the laps of a loop street of 0 meters, which is only tested.
+  That they list each lap of a loop street of 0 meters is only tested.
 - Every link begins and ends where its points say, and a pickup's points are at its place.
-- The command changes no file unless its check of the export has passed.
+- The command changes no file unless its check of the export has passed. That the check finds every
+  mistake is only tested.
 
-Also proved, of the step that makes the rules: each U-turn that the export doesn't allow is banned,
-unless a mandatory restriction names it. So no route takes such a U-turn, even by way of a pickup.
-The step adds no other rule, except at barriers. It bans no U-turn at a dead end that a closed street
-leaves, or under `"junctions"` at any junction with a closed street. Whether a U-turn that a
-mandatory restriction names should open is only tested.
+**These promises are about one route at a time.** A route that passes a pickup stays bound by every
+rule, but one that starts there has no past. So a route to a pickup and the next one from it may
+together drive a ban, leave a mandatory turn, or turn around in the street.
 
-The claims about the graph are about runs that finish. These are checked on every run instead, and
-a failure would stop the command before it wrote anything: that each pickup lies on its street, that
-no dropped copy of a junction is still needed, and that every index is in range.
+It isn't proved that every run finishes. Each run checks that its pickups lie on their streets, that
+it dropped no copy of a junction that's still needed, and that every index is in range, and stops if
+a check fails.
+
+The claims' terms are in [src/routes.stet](src/routes.stet), and the proofs' steps are in the files
+named `*_proof.stet`.
 
 Only tested:
-- **Reading the export, making the other rules from it and writing the JSON.** That includes which
-  streets are marked as closed, which way a car faces for a `side`, and which pickups share their
-  points. On random maps of up to 20 streets, with restrictions of up to 12, the written graph is
-  compared with a slow model that reads only the export. Each map is tried with and without sides,
-  turnarounds and `u_turns`, and with and without closed streets. That covers routes of any length,
-  with their streets and meters and where each point is. On maps of up to 7 streets, the routes of
-  up to 5 are also listed and compared one by one.
+- **Reading the export, making its rules and writing the JSON.** That includes which streets are
+  closed, and which pickups share their points. On random maps of up to 20 streets, with
+  restrictions of up to 12, the written graph is compared with a slow model that reads only the
+  export. Each map is tried with and without sides, turnarounds and `u_turns`, and with and without
+  closed streets. That covers routes of any length, with their streets and meters and where each
+  point is. On maps of up to 7 streets, the routes of up to 5 are also listed and compared one by one.
 - **Contradictions.** On the same maps, every field of every report is the model's.
-- **Stranded pickups.** The list and its reasons are the model's, for one of the best networks if
-  several tie. On the small maps, the other pickups can all reach each other. A pickup on a closed
-  street is always listed, and has no link, even of 0 meters.
+- **Stranded pickups.** A network is a part of the map that cars can drive around in, and a pickup
+  is stranded if it's cut off from the one with the most pickups. So if a closure cuts off most of
+  them, it can be the others that are listed. The list and its reasons are the model's, for one of
+  the best networks if several tie. On the small maps, the pickups that aren't listed can all reach
+  each other. A pickup on a closed street is always listed, and has no link, even of 0 meters.
 - **The graph's size.** No two copies of a junction are alike, and just the road that no car can get
   to is left out. A junction with one link in and one out is left only on a ring or to turn around.
 - **A large map.** On a city of 89,000 streets, the built program's shortest distances from three
