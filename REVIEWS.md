@@ -54,3 +54,48 @@ bank is 50 m along `back`, and cars drive on the right.
    streets, a ban from each street to the road's end (a 4 MB export) took 5 s and 2.7 GB. With 2,000
    it took 39 s and 21 GB. No real export is likely to have these, and README.md warns only of laps
    of a loop. Should a restriction's length have a limit?
+
+## 2027-01-09, a second look at the same code (274e244)
+
+**No bug found.** The six points above are still open, and four more are listed below.
+
+### Tried, with the built program
+- The ticket's "same bytes as today, as fast", against a build from before it (45eed95). The bytes
+  were the same on 5,000 towns, and on a city of a million streets under both `u_turns`. The city's
+  times differed by no more than they do between runs.
+- Those towns have up to 235 streets, with roundabouts, divided roads, cul-de-sacs, gates and
+  closures. Each was also shuffled, mirrored, and given reversed streets, new bends, more pickups,
+  each restriction twice, and a second town with no pickups. No shortest trip changed, and lifting a
+  ban made none longer. The stranded list changed only by the second town, in 7 towns where no network
+  passes a pickup, so that the one with the most road is the main one.
+- Nearly 60 command lines: odd flags and paths, named pipes, devices, closed or full standard
+  streams, and limits on file size and memory. A save that failed left the old graph. Slow and
+  non-blocking pipes lost nothing of the graph, or of 20,000 reports.
+- Every Unicode character in a name, raw and escaped, and numbers and flags in other spellings.
+- Size: an export padded past 4 GB, a million mistakes, 200,000 contradictions, 200,000 tied networks,
+  a mandatory route of 400,000 streets, a toll road with 19,900 long bans, and a junction of 100,000
+  streets. None took over 11 s.
+
+### For the owner to decide, worst first
+`town.json` is a copy of examples/divided_road.json.
+
+1. **A ban that's written backward over one-way streets is dropped without a word.** Write the
+   example's ban as `["south-2", "gap", "north-1"]` at `B`. Hotel to station is then 125 m, through the
+   U-turn that was meant to be banned, and not 285 m. It exits with 0, and nothing names the ban.
+   NOTES.md says so, and no car could drive the ban as it's written. Should a restriction that begins
+   the wrong way get a warning?
+2. **The export is protected only from `--out`, and through a pipe only if its bytes are unchanged.**
+   Both of these exit with 0. README.md's "it never replaces the export, whether that's named,
+   redirected or piped in" could be read as covering them.
+   - Adding the day's closures in a pipe, with the wrong `--out`, replaces the export with the graph:
+     `sed 's/"barriers"/"closed_streets": ["elm"], &/' town.json | plain-roads --out town.json`.
+     Should `--out` refuse any file that holds an export?
+   - `plain-roads town.json >> town.json` adds the graph to the export, which the next run refuses.
+3. **A name in a bad encoding is refused without saying where it is**, which makes it hard to find in
+   a large export. One `Straße` in Latin-1 gives only `must be JSON in UTF-8`. A name that's cut in the
+   middle of an emoji, as `"cafe \ud83d"`, gives only `"*": has half of a surrogate pair`.
+4. **Closing the stem of a two-way loop leaves no dead end.** Take `stem` (A to J, 50 m) and `loop`
+   (J to J, 100 m), with a pickup on each side 30 m along `loop`, and close `stem`. Under `"listed"`,
+   no car turns around at J, so there's no route between the pickups, and one is stranded. NOTES.md
+   counts another lap as a way out. But the ticket makes a dead end wherever a closure "leaves only the
+   street that a car came by", which would give 140 m and 60 m. It only affects trips on that loop.
