@@ -23,8 +23,11 @@ const town_graph = `
 
   `
 
+const old_graph =
+  `{ "points": [], "links": [], "pickups": [], "stranded": [], "contradictions": [] }`
+
 fn with_tool(scene: fn()) {
-  files = [("town.json", town), ("graph.json", "the last good graph")]
+  files = [("town.json", town), ("graph.json", old_graph)]
   scenarios.run(main, autostart: false, files: files.map(x => (x.0, x.1.bytes)), scene)
 }
 
@@ -46,7 +49,7 @@ test "a mistake in the export exits with 1, and leaves the old graph" with scena
   with_tool(() => {
     expect run_command("--out graph.json", input: `{}`)
       == CommandResult { exit_code: 1, stderr: "plain-roads: \"streets\": is needed\n" }
-    expect read_file("graph.json") == "the last good graph"
+    expect read_file("graph.json") == old_graph
   })
 }
 
@@ -58,7 +61,7 @@ test "several mistakes are all listed, and leave the old graph too" with scenari
       `plain-roads: barrier "X": there's no junction "X"`,
       `plain-roads: barrier "Y": there's no junction "Y"`,
     ]
-    expect read_file("graph.json") == "the last good graph"
+    expect read_file("graph.json") == old_graph
   })
 }
 
@@ -91,7 +94,7 @@ test "whatever is wrong with a path, the exit code says which file is at fault" 
     expect run_command("{path} --out {path}").exit_code == 2
     expect run_command("--out {path}", input: town).exit_code == 3
     expect run_command("town.json --out {path}").exit_code == 3
-    expect read_file("graph.json") == "the last good graph"
+    expect read_file("graph.json") == old_graph
   })
 }
 
@@ -425,4 +428,21 @@ test "an empty list of closed streets changes nothing" with scenarios {
         == CommandResult { stdout: open_ring_graph }
     }
   )
+}
+
+test "--out doesn't replace an export that was edited on its way in" with scenarios {
+  original = block_with("", hotel_and_bank)
+  edited = block_with(`"closed_streets": ["west"],`, hotel_and_bank)
+  with_tool(() => {
+    write_file("town.json", original)
+    expect run_command("--out town.json", input: edited) == CommandResult {
+      exit_code: 2,
+      stderr: `plain-roads: --out names a file that isn't a graph: "town.json"` + "\n",
+    }
+
+    expect read_file("town.json") == original
+
+    expect run_command("town.json --out graph.json") == CommandResult {}
+    expect read_file("graph.json") == run_command("town.json").stdout
+  })
 }
