@@ -4,6 +4,7 @@ import server/scenarios {
   CommandResult, check_all_or_nothing, main_host, read_file, run_command, write_file,
 }
 import ./document { Document }
+import ./random_maps { random_export }
 
 const town = `{"streets": [{"id": "a", "from": "A", "to": "B", "meters": 5, "one_way": true}]}`
 
@@ -114,11 +115,52 @@ test "the graph doesn't overwrite an export that came by standard input" with sc
   })
 }
 
-test "--out replaces a file that's only as long as the export" with scenarios {
+test "--out replaces no export, and then any graph" (seed: u64) with scenarios {
+  other = json.encode(random_export(seed))
   with_tool(() => {
-    write_file("graph.json", town.replace("5", "6"))
-    expect run_command("--out graph.json", input: town) == CommandResult {}
+    for command in ["town.json --out other.json", "--out other.json"] {
+      for kept in [other, json.pretty(other), town.replace("5", "6")] {
+        write_file("other.json", kept)
+        expect run_command(command, input: town).exit_code == 2
+        expect read_file("other.json") == kept
+      }
+    }
+
+    expect run_command("--out graph.json", input: other).exit_code == 0
+    expect run_command("town.json --out graph.json") == CommandResult {}
     expect read_file("graph.json") == town_graph
+  })
+}
+
+// What a file may begin with.
+table Token       | spelling: Str {
+  brace           | `{`
+  points          | `"points"`
+  nothing         | ""
+  bracket         | "["
+  streets         | `"streets"`
+  unclosed        | `"points`
+  spaced          | `"poi nts"`
+  byte_order_mark | "\u{feff}"
+}
+
+test "--out replaces a file just if it's empty or begins as a graph does" (
+  tokens: List<Token>,
+  long_gap: u16,
+) with scenarios {
+  opening: List<Token> = each([], [:brace], [:brace, :points])
+  gap = each("", " \t\r\n", " ".repeat(Int(long_gap)))
+  before = (opening + tokens).map(token => gap + token.spelling).join("")
+  is_graph = (opening + tokens).filter(token => token is not :nothing) is [:brace, :points, ..]
+  with_tool(() => {
+    write_file("graph.json", before)
+    result = run_command("town.json --out graph.json")
+    if before.is_empty() or is_graph {
+      expect result == CommandResult {} and read_file("graph.json") == town_graph
+    } else {
+      expect result.exit_code == 2 and result.stderr.contains(`"graph.json"`)
+      expect read_file("graph.json") == before
+    }
   })
 }
 

@@ -33,12 +33,36 @@ for command in \
   '"$PROGRAM" < town.json' \
   '"$PROGRAM" 0<> town.json' \
   'cat town.json | "$PROGRAM"' \
-  'cat town.json | "$PROGRAM" /dev/stdin'
+  'cat town.json | "$PROGRAM" /dev/stdin' \
+  'sed s/5/6/ town.json | "$PROGRAM"' \
+  '"$PROGRAM" original.json'
 do
   for name in town.json "$PWD/town.json" symbolic.json hard.json; do
     expect_exit 2 sh -c "$command"' --out "$1"' sh "$name"
+    expect_text err "$name"
     cmp "$name" original.json
   done
+done
+
+# Devices and pipes are written in order, and so is a standard stream that goes to a file.
+expect_exit 0 "$PROGRAM" town.json --out /dev/null
+mkfifo pipe
+timeout 60 cat pipe > piped.json &
+expect_exit 0 "$PROGRAM" town.json --out pipe
+wait
+cmp piped.json graph.json
+
+ln -s /dev/stdout stream
+for name in /dev/stdout /dev/stderr /dev/fd/1 /dev/fd/2 stream; do
+  echo earlier > log
+  "$PROGRAM" town.json --out "$name" >> log 2>&1
+  { echo earlier; cat graph.json; } | cmp - log
+done
+
+# A stream that goes to the export doesn't open the export to --out.
+for name in town.json symbolic.json; do
+  expect_exit 2 sh -c 'sed s/5/6/ town.json | "$PROGRAM" --out "$1" >> town.json' sh "$name"
+  cmp town.json original.json
 done
 
 expect_exit 2 "$PROGRAM" missing
