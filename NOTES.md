@@ -23,6 +23,7 @@
 9. No route turns around where the export doesn't allow it, not even by way of a pickup.
 10. No route uses any part of a closed street.
 11. Every pickup on a closed street, or cut off by one, is listed as stranded.
+12. `--out` never replaces an export, whether or not it's the one being converted.
 
 ## Other rules
 
@@ -95,5 +96,8 @@
 - So is any `side` in an export without `drive_on`, even on a one-way street. It's reported once.
 - A mistake in the JSON's shape is reported alone, and all the others together. An unknown value for
   `side`, `drive_on` or `u_turns`, including null, is a mistake in the shape.
-- `--out` can't name the export, even one that's piped in, or a file with exactly the same bytes.
+- `--out` keeps a file that it can't read, that holds only white space, or that begins with a
+  byte-order mark, and exits with 2. It looks at the file once, after the export has passed its checks.
+- `--out` writes to a device, a pipe or a standard stream whatever that holds, unless it's where the
+  export came from, or a file with exactly the same bytes.
 - A run that's killed as it saves may leave a hidden file beside `--out`. The next save removes it.

@@ -12,6 +12,9 @@ With no export named it reads standard input, and without `--out` it prints the 
 example, the U-turn through the gap is banned, so the drive from the hotel to the station is 285 m,
 turning around at a gate, and not 125 m. The depot is stranded behind that gate.
 
+`--out` replaces a file only if it's empty or begins as a graph does, with `{` and then `"points"`.
+So it never replaces an export. **The shell's `>` and `>>` aren't guarded**, and can spoil one.
+
 These figures are for a grid city of 2 million streets, 250,000 restrictions and 200,000 pickups.
 The graph is larger under `"listed"`, where a junction needs a copy for each two-way street into it.
 
@@ -29,7 +32,7 @@ about 1 GB for 8,000 laps. Under `"listed"`, a junction's links grow by the squa
 |-|-|
 | 0 | The graph was written. Standard error has any contradictions, and a count of stranded pickups |
 | 1 | The export has mistakes, which standard error lists. Nothing was written |
-| 2 | The command line is wrong, or the export can't be read |
+| 2 | The command line is wrong, the export can't be read, or `--out` names a file that it may not replace |
 | 3 | The graph couldn't be written |
 | 141 | The graph was being printed to a pipe, whose reader stopped early |
 
@@ -88,8 +91,8 @@ Proved, for every map and for routes of any length:
 - A route's links list just the road that it drives, in order, and add up to its length in meters.
   That they list each lap of a loop street of 0 meters is only tested.
 - Every link begins and ends where its points say, and a pickup's points are at its place.
-- The command changes no file unless its check of the export has passed. That the check finds every
-  mistake is only tested.
+- The command changes no file unless its checks of the export and of `--out` have passed. That they
+  find every mistake, and every file that has to be kept, is only tested.
 
 **These promises are about one route at a time.** A route that passes a pickup stays bound by every
 rule, but one that starts there has no past. So a route to a pickup and the next one from it may
@@ -121,4 +124,4 @@ Only tested:
   pickups to all the others match a separate search of the export, and again with sides under
   `"listed"`, and with one street in fifty closed.
 - **Saving.** After a simulated kill, power cut or disk failure, `--out` holds the old graph or the
-  new one. It never replaces the export, whether that's named, redirected or piped in.
+  new one. Random exports, and files with random beginnings, are replaced or kept as the rule says.

@@ -1,13 +1,17 @@
 // plain-roads [EXPORT] [--out FILE]
 import cli
+import file_details
 import io
+import json
 import system
 import ./conversion
 import ./export
 import ./output
 
-// Nothing is written until the export has passed its checks, and there's no other way to write.
+// Nothing is written until the export and the place for the graph have passed their checks, and
+// there's no other way to write.
 claim before io.save_or_print(_, _) { export.parse returned _ }
+claim before io.save_or_print(out, _) { check_out(out) returned _ }
 claim never uses files except [files.read, io.save_or_print]
 
 // Converts a street map with turn restrictions into a plain graph of points and one-way links.
@@ -18,12 +22,17 @@ data Options {
 
 Options is cli.Cli { export as "EXPORT", out as "-o --out FILE" }
 
-type Failure = bad_export(export.Mistakes) | unreadable(io.Error) | unwritten(io.Error) | same_file
+type Failure =
+  | bad_export(export.Mistakes)
+  | unreadable(io.Error)
+  | unwritten(io.Error)
+  | same_file(Text)
+  | not_a_graph(Text)
 
 // Prints one line on standard error, with any control characters escaped.
 fn tell(message: Str) { Log.line("plain-roads: {system.unquoted_line(message)}") }
 
-// `source` is what was read as the export.
+// `source` is what was read as the export. Unlike `check_out`, this covers pipes and streams too.
 fn would_overwrite_export(options: Options, source: [u8]) -> Bool {
   out = options.out else return false
   if options.export is some(input) and io.is_same_file(input.path(), out.path()) { return true }
@@ -42,14 +51,59 @@ fn read_city(options: Options) -> export.City {
 
   city = export.parse(source) catch mistakes { fail Failure.bad_export(mistakes) }
   is_refused = would_overwrite_export(options, source) catch e { fail Failure.unwritten(e) }
-  if is_refused { fail Failure.same_file }
+  if is_refused and options.out is some(out) { fail Failure.same_file(out.text()) }
   city
+}
+
+// Fails if the graph would replace anything but an old graph or an empty file.
+fn check_out(out: Path?) {
+  path = out else return
+  found = io.stat(path) catch e { fail Failure.unwritten(e) }
+  stat = found else return
+  if stat.kind is not :file or stat.size == 0 { return }
+
+  may_write = (is_standard_stream(path) or begins_as_graph(path)) catch e {
+    fail Failure.unreadable(e)
+  }
+
+  if not may_write { fail Failure.not_a_graph(path.display()) }
+}
+
+const standard_streams: List<Text> = [
+  "/dev/stdout", "/dev/fd/1", "/proc/self/fd/1", "/dev/stderr", "/dev/fd/2", "/proc/self/fd/2",
+]
+
+// A stream that the shell has sent to a file looks like that file, but it's never replaced.
+fn is_standard_stream(path: Path) -> Bool {
+  if standard_streams.has(path.display()) { return true }
+  if io.stat_no_follow(path)?.kind is not some(:link) { return false }
+
+  // The link of another descriptor, such as /dev/fd/3, can't be read.
+  target = file_details.link_target(path) catch io.Error { reason: :denied, .. } { return false }
+  standard_streams.has(target.utf8_lossy())
+}
+
+// Reads no further than it has to, since a graph can be gigabytes long.
+fn begins_as_graph(path: Path) -> Bool {
+  var reader = io.reader(path)
+  for token in ["\{", `"points"`] {
+    while reader.fill(1) > 0 and reader.buffered()[0].is_space() { reader.skip(1) }
+    if reader.fill(token.size) < token.size or not reader.buffered().starts_with(token) {
+      return false
+    }
+
+    reader.skip(token.size)
+  }
+
+  true
 }
 
 fn run(options: Options) {
   city = read_city(options)
+  out = options.out?.path()
+  check_out(out)
   converted = conversion.convert(city)
-  io.save_or_print(options.out?.path(), add => output.write(city, converted, add)) catch e {
+  io.save_or_print(out, add => output.write(city, converted, add)) catch e {
     fail Failure.unwritten(e)
   }
 
@@ -67,8 +121,12 @@ fn report(failure: Failure) -> u8 {
       tell("{e}")
       2
     }
-    :same_file => {
-      tell("--out names the export itself")
+    :same_file(name) => {
+      tell("--out names the export itself: {json.quote(name)}")
+      2
+    }
+    :not_a_graph(name) => {
+      tell("--out names a file that isn't a graph: {json.quote(name)}")
       2
     }
     :unwritten(e) => {

@@ -1,5 +1,4 @@
 // These tests run the real main on a simulated machine.
-import json
 import server/scenarios {
   CommandResult, check_all_or_nothing, main_host, read_file, run_command, write_file,
 }
@@ -101,16 +100,22 @@ test "whatever is wrong with a path, the exit code says which file is at fault" 
 
 test "the graph never overwrites its export" with scenarios {
   with_tool(() => {
-    expect run_command("town.json --out ./town.json")
-      == CommandResult { exit_code: 2, stderr: "plain-roads: --out names the export itself\n" }
+    expect run_command("town.json --out ./town.json") == CommandResult {
+      exit_code: 2,
+      stderr: `plain-roads: --out names the export itself: "./town.json"` + "\n",
+    }
+
     expect read_file("town.json") == town
   })
 }
 
 test "the graph doesn't overwrite an export that came by standard input" with scenarios {
   with_tool(() => {
-    expect run_command("--out town.json", input: town)
-      == CommandResult { exit_code: 2, stderr: "plain-roads: --out names the export itself\n" }
+    expect run_command("--out town.json", input: town) == CommandResult {
+      exit_code: 2,
+      stderr: `plain-roads: --out names the export itself: "town.json"` + "\n",
+    }
+
     expect read_file("town.json") == town
   })
 }
