@@ -240,17 +240,15 @@ test "the README's example" with scenarios {
 }
 
 // A block with a dead end off one corner.
-fn block_with(fields: Str, pickups: Str) -> Text {
+fn block_with(fields: Str, pickups: Str, more_streets: Str = "") -> Text {
   streets = `
-    "streets": [
-      {"id": "main", "from": "A", "to": "B", "meters": 100},
-      {"id": "east", "from": "B", "to": "C", "meters": 60},
-      {"id": "back", "from": "C", "to": "D", "meters": 100},
-      {"id": "west", "from": "D", "to": "A", "meters": 60},
-      {"id": "spur", "from": "B", "to": "E", "meters": 200}
-    ]
+    {"id": "main", "from": "A", "to": "B", "meters": 100},
+    {"id": "east", "from": "B", "to": "C", "meters": 60},
+    {"id": "back", "from": "C", "to": "D", "meters": 100},
+    {"id": "west", "from": "D", "to": "A", "meters": 60},
+    {"id": "spur", "from": "B", "to": "E", "meters": 200}
     `
-  "\{{fields} {streets}, \"pickups\": [{pickups}]}"
+  "\{{fields} \"streets\": [{streets}{more_streets}], \"pickups\": [{pickups}]}"
 }
 
 // The block, with a hotel, a cafe and a kiosk at one spot.
@@ -492,4 +490,25 @@ test "--out doesn't replace an export that was edited on its way in" with scenar
     expect run_command("town.json --out graph.json") == CommandResult {}
     expect read_file("graph.json") == run_command("town.json").stdout
   })
+}
+
+test "a closure strands the pickups that it cuts off, however many they are" with scenarios {
+  mall = `, {"id": "mall", "from": "E", "to": "F", "meters": 50}`
+  shop = `{"id": "shop", "street": "mall", "meters": 10}`
+  others = `
+    {"id": "cinema", "street": "mall", "meters": 20},
+    {"id": "gym", "street": "mall", "meters": 40}
+    `
+  cases: List<(Text, Text, List<Text>)> = [
+    ("{hotel_and_bank}, {shop}, {others}", "3 pickups of 5", ["shop", "cinema", "gym"]),
+    (shop, "1 pickup of 1", ["shop"]),
+  ]
+
+  with_tool(
+    () => for (pickups, count, names) in cases {
+      source = block_with(`"closed_streets": ["spur"],`, pickups, mall)
+      expect convert_town(source, stderr: "plain-roads: {count} left stranded\n").stranded
+        == names.map(pickup => output.StrandedRecord { pickup, reason: :no_way_in_or_out })
+    }
+  )
 }
