@@ -1,6 +1,6 @@
 import ./conversion
 import ./document { document_for }
-import ./export { City, Export, PickupRecord, Side }
+import ./export { City, Export, PickupRecord, Side, StreetRecord }
 import ./model_car { Car, cars_leaving, networks, reached_from }
 import ./output { StrandedRecord }
 import ./sketch { city_of, restriction, sketch }
@@ -39,8 +39,14 @@ test "a pickup is stranded if it's on a closed street, or cut off by one" {
   expect stranded_in(city_of(ring, pickups: [("CD", 1)], closed: "DA")) == ["CD1 no_way_out"]
 }
 
-test "of two networks with as many pickups, the longer is the main one" {
+test "the longer of two networks is the main one" {
   expect stranded_in(city_of(each("Y-Z A-B B-C", "A-B B-C Y-Z"), pickups: [("YZ", 1), ("AB", 1)]))
+    == ["YZ1 no_way_in_or_out"]
+}
+
+test "of two networks with as much road, the one with more pickups is the main one" {
+  pickups: List<(Str, u32)> = [("YZ", 1), ("AB", 1), ("AB", 2)]
+  expect stranded_in(city_of(each("Y-Z A-B", "A-B Y-Z"), pickups: pickups))
     == ["YZ1 no_way_in_or_out"]
 }
 
@@ -72,11 +78,11 @@ test "every pickup is stranded if a car can never come back" {
 
 test "an empty map has nothing stranded" { expect stranded_in(city_of("")) == [] }
 
-// How many pickups a network passes, and how much road it has.
+// How much road a network has, and how many pickups it passes.
 fn rank(map: Export, network: [Car]) -> (Int, Int) {
   pickups = map.pickups.count(pickup => network.any(car => car.is_beside(map, pickup)))
   driven = map.streets.filter(street => network.any(car => car.leg().street == street))
-  (pickups, driven.sum(street => Int(street.meters)))
+  (driven.sum(street => Int(street.meters)), pickups)
 }
 
 fn stranded_from(map: Export, network: [Car]) -> List<StrandedRecord> {
@@ -109,4 +115,17 @@ test "the stranded pickups and their reasons are exactly the model's" (seed: u64
   } else {
     expect listed == stranded_from(map, [])
   }
+}
+
+test "just the pickups outside a town are stranded, if it has most of the road" (seed: u64) {
+  outside = each_export(seed)
+  var map = copy outside
+  meters = u32(outside.streets.sum(street => Int(street.meters)) + 1)
+  map.streets.push(StreetRecord { id: "town", from: "T", to: "U", meters })
+  if each(true, false) {
+    map.pickups.push(PickupRecord { id: "hotel", street: "town", meters })
+  }
+
+  expect document_for(map).stranded
+    == outside.pickups.map(it => StrandedRecord { pickup: it.id, reason: :no_way_in_or_out })
 }
