@@ -17,12 +17,13 @@
    It begins and ends where its points say.
 4. A turn that restrictions disagree about stays closed, and they're reported together.
 5. A junction is copied only where the way that a car came changes where it may go.
-6. Every stranded pickup is listed, and a car can drive between any two that aren't.
+6. Every pickup that's cut off from the main network is listed as stranded, and no other is. A car
+   can drive between any two that aren't.
 7. An export with a mistake in it, or a run that's cut short, never replaces a good graph.
 8. On a two-way street, every route to or from a pickup with a side has the car at that pickup's curb.
 9. No route turns around where the export doesn't allow it, not even by way of a pickup.
 10. No route uses any part of a closed street.
-11. Every pickup on a closed street, or cut off by one, is listed as stranded.
+11. Every pickup on a closed street, or cut off from the main network by one, is listed as stranded.
 12. `--out` never replaces an export, whether or not it's the one being converted.
 
 ## Other rules
@@ -58,10 +59,9 @@
   restriction's first street, or is on it already.
 - A pickup is stranded if a car can't get to its curb from the main network, or back from there.
   Stranded pickups stay in the graph, with whatever routes they have.
-- The main network is the part of the map that cars can drive around in which passes the most
-  pickups, each in a direction that serves it. In a tie it's the one with the most road, counting
-  each street once, and if that ties too, either may be chosen. If a car can never come back to where
-  it was, there's no main network, and every pickup is stranded.
+- The main network needn't pass any pickup. In a tie on road, a network passes a pickup only in a
+  direction that serves it, and if the pickups tie too, either may be chosen. If a car can never come
+  back to where it was, there's no main network, and every pickup is stranded.
 
 ### Restrictions
 - As in OpenStreetMap, a car that drives the first street of a mandatory turn has to follow all the

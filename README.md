@@ -70,6 +70,10 @@ One JSON object with these lists, a record to a line.
 Links of 0 meters join a pickup's points to its street. Two points may have several links between
 them, and a link may lead back to its own point.
 
+A network is a part of the map that cars can drive around in, and a pickup is stranded if it's cut
+off from the main one. That's the one with the most road, counting each street once, and in a tie the
+one that passes the most pickups. So **if most of the road is cut off, it's the rest that's listed.**
+
 ## What's proved and what's tested
 
 The proofs cover the work between reading the export and writing the JSON. **Reading and writing are
@@ -113,11 +117,9 @@ Only tested:
   closed streets. That covers routes of any length, with their streets and meters and where each
   point is. On maps of up to 7 streets, the routes of up to 5 are also listed and compared one by one.
 - **Contradictions.** On the same maps, every field of every report is the model's.
-- **Stranded pickups.** A network is a part of the map that cars can drive around in, and a pickup
-  is stranded if it's cut off from the one with the most pickups. So if a closure cuts off most of
-  them, it can be the others that are listed. The list and its reasons are the model's, for one of
-  the best networks if several tie. On the small maps, the pickups that aren't listed can all reach
-  each other. A pickup on a closed street is always listed, and has no link, even of 0 meters.
+- **Stranded pickups.** The list and its reasons are the model's, for one of the best networks if
+  several tie. On the small maps, the pickups that aren't listed can all reach each other. A pickup
+  on a closed street is always listed, and has no link, even of 0 meters.
 - **The graph's size.** No two copies of a junction are alike, and just the road that no car can get
   to is left out. A junction with one link in and one out is left only on a ring or to turn around.
 - **A large map.** On a city of 89,000 streets, the built program's shortest distances from three

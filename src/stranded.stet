@@ -34,16 +34,12 @@ table reason_for(has_way_in: Bool, has_way_out: Bool) -> Reason? {
   false | false => :no_way_in_or_out
 }
 
-// The network that passes the most pickups, and of those the one with the most road. There's none
+// The network with the most road, and of those the one that passes the most pickups. There's none
 // if no car can ever come back to where it was.
 fn main_network(map: StreetMap, roads: Roads, links: Graph, networks: Components) -> u32? {
-  passed = pickups_passed(roads, links, networks)
-  most = try passed.values().max()
-  busiest = passed.keys().filter(network => passed[network] == most)
-  if busiest is [only] { return only }
-
   meters = road_meters(map, roads, networks)
-  busiest.max_by(network => meters[network])
+  passed = pickups_passed(roads, links, networks)
+  passed.keys().max_by(network => (meters[network], passed[network]))
 }
 
 // How many pickups each network passes.
