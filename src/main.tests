@@ -512,3 +512,19 @@ test "a closure strands the pickups that it cuts off, however many they are" wit
     }
   )
 }
+
+test "a ban that's written backward is named, and has no effect" with scenarios {
+  example = divided_road.utf8() else panic("the example is text")
+  backward = example.replace(
+    `["north-1", "gap", "south-2"], "at": "A"`,
+    `["south-2", "gap", "north-1"], "at": "B"`,
+  )
+  warning = `restriction "no-u-turn" has no effect: it begins the wrong way down "south-2"`
+  with_tool(() => {
+    graph = convert_town(
+      backward,
+      stderr: "plain-roads: {warning}\nplain-roads: 1 pickup of 3 left stranded\n",
+    )
+    expect graph.distance("hotel", "station") == 125
+  })
+}
