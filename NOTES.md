@@ -72,8 +72,10 @@
 - A dispute with a ban over several streets closes the turn only to cars that the ban applies to.
 - A mandatory turn into a closed street still binds, so a car that arrives that way can't go on, or
   turn around. The closure is no contradiction, and doesn't hide one that the turn has anyway.
-- A restriction that begins on a closed street, or the wrong way down a one-way street, has no effect
-  and isn't reported. Any other counts, even on road that's left out of the graph.
+- A restriction that begins on a closed street, or the wrong way down a one-way street, has no effect.
+  Any other counts, even on road that's left out of the graph.
+- Standard error has the warnings about single restrictions first, then the contradictions, and then
+  the count of stranded pickups. It has them only once the graph is written.
 - A restriction can't name a two-way street that starts and ends at the same junction, since that
   doesn't say which way around is meant. The street has to be split.
 - Only the disputes that a car can drive up to are reported. If two turns of one mandatory

@@ -30,7 +30,7 @@ about 1 GB for 8,000 laps. Under `"listed"`, a junction's links grow by the squa
 
 | Exit code | Meaning |
 |-|-|
-| 0 | The graph was written. Standard error has any contradictions, and a count of stranded pickups |
+| 0 | The graph was written. Standard error has any warnings and contradictions, and a count of stranded pickups |
 | 1 | The export has mistakes, which standard error lists. Nothing was written |
 | 2 | The command line is wrong, the export can't be read, or `--out` names a file that it may not replace |
 | 3 | The graph couldn't be written |
@@ -54,6 +54,11 @@ strings, and meters are whole numbers. See [the example](examples/divided_road.j
 |-|-|
 | `drive_on` | `"left"` or `"right"`, and needed if any pickup has a `side`. On a two-way street, a car arrives at and leaves such a pickup only with it on the driving side. A one-way street serves both curbs |
 | `u_turns` | `"junctions"`, the default, lets a car turn around at any junction but a bend. `"listed"` lets it only at a dead end. Under both, it also may at a turnaround or a barrier, and where a mandatory restriction makes cars do so. Closing a street can make a dead end, under both, and never makes a bend |
+
+These restrictions each get a warning of one line, in the export's order. It changes neither the
+graph nor the exit code.
+- One that begins the wrong way down a one-way street, closed or not. It has no effect, and is
+  probably written backward. One that goes the wrong way only later gets no such line.
 
 ## The graph
 
@@ -116,7 +121,8 @@ Only tested:
   export. Each map is tried with and without sides, turnarounds and `u_turns`, and with and without
   closed streets. That covers routes of any length, with their streets and meters and where each
   point is. On maps of up to 7 streets, the routes of up to 5 are also listed and compared one by one.
-- **Contradictions.** On the same maps, every field of every report is the model's.
+- **Contradictions and warnings.** On the same maps, every field of every report is the model's, and so
+  are the warnings and their order.
 - **Stranded pickups.** The list and its reasons are the model's, for one of the best networks if
   several tie. On the small maps, the pickups that aren't listed can all reach each other. A pickup
   on a closed street is always listed, and has no link, even of 0 meters.

@@ -7,7 +7,8 @@ import ./export { City, Pickup }
 import ./roads { Link, Piece, Point, Stop }
 import ./routes
 import ./stranded { Reason, Stranded }
-import ./streets { Direction, Meters }
+import ./streets { Direction, Meters, StreetMap }
+import ./turns { Rule }
 
 // A point is either at a junction, or so many meters along a street.
 pub data PointRecord {
@@ -129,13 +130,24 @@ fn contradiction_record(city: City, contradiction: Contradiction) -> Contradicti
 
 // What the person who ran the command should know about the result, a line at a time.
 pub fn warnings(city: City, conversion: Conversion) -> List<Text> {
-  var lines = conversion.contradictions.map(it => describe(contradiction_record(city, it)))
+  var lines = city.rules.list.filter_map(rule => warning_about(city.map, rule))
+  for it in conversion.contradictions { lines.push(describe(contradiction_record(city, it))) }
   if not conversion.stranded.is_empty() {
     count = conversion.stranded.size.with_noun("pickup", "pickups")
     lines.push("{count} of {city.pickups.size.with_commas()} left stranded")
   }
 
   lines
+}
+
+// Points out a restriction that probably doesn't do what its author meant.
+fn warning_about(map: StreetMap, rule: Rule) -> Text? {
+  name = json.quote(try rule.restriction)
+  first = rule.lanes[0]
+  if not map.is_wrong_way(first) { return none }
+
+  street = json.quote(map.streets[first.street].name)
+  "restriction {name} has no effect: it begins the wrong way down {street}"
 }
 
 fn describe(record: ContradictionRecord) -> Text {
