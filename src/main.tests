@@ -528,3 +528,23 @@ test "a ban that's written backward is named, and has no effect" with scenarios 
     expect graph.distance("hotel", "station") == 125
   })
 }
+
+test "a mandatory turn into a closed street is named, and still binds" with scenarios {
+  fields = `
+    "drive_on": "right",
+    "closed_streets": ["spur"],
+    "restrictions": [
+      {"id": "straight-on", "kind": "mandatory", "streets": ["main", "spur"], "at": "B"}
+    ],
+    `
+  source = block_with(fields, hotel_and_bank.replace("30", `30, "side": "right"`))
+  warning = `restriction "straight-on" still binds, but leads into the closed street "spur"`
+  with_tool(() => {
+    graph = convert_town(
+      source,
+      stderr: "plain-roads: {warning}\nplain-roads: 1 pickup of 2 left stranded\n",
+    )
+    expect graph.stranded == [output.StrandedRecord { pickup: "hotel", reason: :no_way_out }]
+    expect graph.contradictions == []
+  })
+}
