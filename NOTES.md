@@ -1,13 +1,7 @@
 # Notes
 
 ## Open questions about the spec
-1. **Should a mandatory turn into a closed street be lifted for the day?** Deleting the street used to
-   take the restriction with it, and the ticket says that traffic "simply goes around". But rule 1
-   never sends a driver past a mandatory turn, so it still binds: a car that arrives that way can't
-   go on, and routes go around by another approach. That can strand pickups. To lift the turn, take
-   its restriction out of the export.
-2. **Should such a turn be reported?** The ticket calls it no mistake, so it isn't. The only sign of it
-   is any pickup that it strands.
+None.
 
 ## Rules that must always hold
 1. The engine never sends a driver through a banned turn, past a mandatory one, through a barrier,

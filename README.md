@@ -59,6 +59,9 @@ These restrictions each get a warning of one line, in the export's order. It cha
 graph nor the exit code.
 - One that begins the wrong way down a one-way street, closed or not. It has no effect, and is
   probably written backward. One that goes the wrong way only later gets no such line.
+- A mandatory one that begins the right way on an open street, and names a closed one later. It still
+  binds, so it can trap cars. The line names its first closed street. To lift the turn, take the
+  restriction out of the export.
 
 ## The graph
 

@@ -51,12 +51,14 @@ test "every dispute is reported in one run" {
 }
 
 test "a closed street is no side in a dispute, and hides none that a car can drive up to" {
-  expect reported([must("1", "AX XB")], closed: "XB") == []
+  warning = "restriction 1 still binds, but leads into the closed street"
+  expect reported([must("1", "AX XB")], closed: "XB") == ["{warning} XB"]
   expect reported([must("1", "AX DX")], closed: "DX")
-    == [line("AX", "DX", "restriction 1, a one-way street")]
+    == ["{warning} DX", line("AX", "DX", "restriction 1, a one-way street")]
 
   dispute = [must("1", "AX XB"), ban("2", "AX XB")]
-  expect reported(dispute, closed: "XB") == [line("AX", "XB", "restriction 1, restriction 2")]
+  expect reported(dispute, closed: "XB")
+    == ["{warning} XB", line("AX", "XB", "restriction 1, restriction 2")]
   expect reported(dispute, closed: "AX") == []
 }
 

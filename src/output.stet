@@ -142,12 +142,18 @@ pub fn warnings(city: City, conversion: Conversion) -> List<Text> {
 
 // Points out a restriction that probably doesn't do what its author meant.
 fn warning_about(map: StreetMap, rule: Rule) -> Text? {
-  name = json.quote(try rule.restriction)
+  name = try rule.restriction
   first = rule.lanes[0]
-  if not map.is_wrong_way(first) { return none }
+  (problem, lane) = if map.is_wrong_way(first) {
+    ("has no effect: it begins the wrong way down", first)
+  } else if rule.kind is :mandatory and map.is_drivable(first) {
+    closed = try rule.lanes.first_where(it => map.streets[it.street].is_closed)
+    ("still binds, but leads into the closed street", closed)
+  } else {
+    return none
+  }
 
-  street = json.quote(map.streets[first.street].name)
-  "restriction {name} has no effect: it begins the wrong way down {street}"
+  "restriction {json.quote(name)} {problem} {json.quote(map.streets[lane.street].name)}"
 }
 
 fn describe(record: ContradictionRecord) -> Text {
