@@ -548,3 +548,30 @@ test "a mandatory turn into a closed street is named, and still binds" with scen
     expect graph.contradictions == []
   })
 }
+
+fn expect_mistakes(source: Str, messages: [Str]) {
+  stderr = messages.map(message => "plain-roads: {message}\n").join("")
+  expect run_command("", input: source) == CommandResult { exit_code: 1, stderr }
+}
+
+test "a blank name hides no other mistake" with scenarios {
+  source = block_with(`"closed_streets": ["", "Nowhere", "west", "west"],`, hotel_and_bank)
+  with_tool(() => expect_mistakes(source, [
+    `"closed_streets[0]": can't be blank`,
+    `closed street "Nowhere": there's no street "Nowhere"`,
+    `closed street "west": it's listed twice`,
+  ]))
+}
+
+test "bad meters hide no other mistake, and a repeated street invents none" with scenarios {
+  second_spur = `, {"id": "spur", "from": "E", "to": "Z", "meters": 40}`
+  source = block_with(`"barriers": ["Z"],`, hotel_and_bank, second_spur)
+  repeated = `street "spur": it's listed twice`
+  with_tool(() => {
+    expect_mistakes(source, [repeated])
+    expect_mistakes(source.replace(`"B", "meters": 100`, `"B", "meters": -5`), [
+      `"streets[0].meters": must be 0 to 4294967295 (street "main")`,
+      repeated,
+    ])
+  })
+}
