@@ -91,7 +91,14 @@ None.
   street excuses none of them.
 - So is any `side` in an export without `drive_on`, even on a one-way street. It's reported once.
 - A mistake in the JSON's shape is reported alone, and all the others together. An unknown value for
-  `side`, `drive_on` or `u_turns`, including null, is a mistake in the shape.
+  `side`, `drive_on` or `u_turns`, including null, is a mistake in the shape. So are meters that
+  aren't a whole number, or that don't fit in 64 bits.
+- Every blank name and all meters that are out of range get a line, with the record's position, from
+  0, and its id if it has one. They're reported as nothing else. Of a record's other mistakes only the
+  first is reported, and being listed twice comes first.
+- A street with a mistake still exists and names its junctions, but nothing is checked against its
+  ends or length. That goes for every street with a repeated id, even the first. The rest of a
+  restriction that names it, or that has a blank name, is still checked.
 - `--out` keeps a file that it can't read, that holds only white space, or that begins with a
   byte-order mark, and exits with 2. It looks at the file once, after the export has passed its checks.
 - `--out` writes to a device, a pipe or a standard stream whatever that holds, unless it's where the

@@ -134,5 +134,7 @@ Only tested:
 - **A large map.** On a city of 89,000 streets, the built program's shortest distances from three
   pickups to all the others match a separate search of the export, and again with sides under
   `"listed"`, and with one street in fifty closed.
+- **Mistakes.** Blank names, bad meters, repeated streets and unknown names are planted in the random
+  maps. Each is reported once, and nothing else is.
 - **Saving.** After a simulated kill, power cut or disk failure, `--out` holds the old graph or the
   new one. Random exports, and files with random beginnings, are replaced or kept as the rule says.

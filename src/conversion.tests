@@ -37,15 +37,15 @@ fn trip_along(map: Export, route: [Leg], from: PickupRecord, to: PickupRecord) -
     length = leg.street.meters
     start = if index == 0 { from.meters } else if leg.is_forward { 0 } else { length }
     end = if index == route.size - 1 { to.meters } else if leg.is_forward { length } else { 0 }
-    meters = if leg.is_forward { Int(end) - start } else { Int(start) - end }
+    meters = if leg.is_forward { end - start } else { start - end }
     if meters < 0 { return none }
 
     trip.meters += meters
     trip.pieces.push(PieceRecord {
       street: leg.street.id,
       direction: if leg.is_forward { :forward } else { :backward },
-      from_meters: start,
-      to_meters: end,
+      from_meters: u32(start),
+      to_meters: u32(end),
     })
   }
 
@@ -210,7 +210,7 @@ fn is_at(map: Export, point: PointRecord, piece: PieceRecord, is_start: Bool) ->
   street = map.streets.first_where(it => it.id == piece.street) else return false
   meters = if is_start { piece.from_meters } else { piece.to_meters }
   (junction, junction_meters) = if is_start == (piece.direction is :forward) {
-    (street.from, u32(0))
+    (street.from, 0)
   } else {
     (street.to, street.meters)
   }
@@ -243,7 +243,8 @@ test "a pickup's points are where the export puts it" (seed: u64) {
   expect graph.pickups.map(stop => stop.id[..]) == map.pickups.map(pickup => pickup.id[..])
   for index, pickup in map.pickups {
     for id in [graph.pickups[index].depart, graph.pickups[index].arrive] {
-      expect graph.points[id] == PointRecord { id, street: pickup.street, meters: pickup.meters }
+      expect graph.points[id]
+        == PointRecord { id, street: pickup.street, meters: u32(pickup.meters) }
     }
   }
 }
@@ -354,7 +355,7 @@ test "no more pickups are stranded than the best of the longest circuits misses"
     pieces = links.filter(link => is_on_circuit[link.to]).flat_map(link => link.streets)
     driven = map.streets.filter(street => pieces.any(piece => piece.street == street.id))
     passed = document.pickups.count(stop => links.any(link => link.to == stop.arrive))
-    circuits.push((driven.sum(street => Int(street.meters)), passed))
+    circuits.push((driven.sum(street => street.meters), passed))
   }
 
   if circuits.max() is some((_, passed)) {

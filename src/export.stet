@@ -4,28 +4,26 @@ import ./streets { Direction, JunctionId, Lane, Meters, Place, Street, StreetId,
 import ./turns { Rule, Rules }
 import ./u_turns { Policy }
 
-// A blank name is probably missing data, and would join streets that don't meet.
-pub type Name = Text where not it.is_blank(), "can't be blank"
-
+// Names and meters have no limits here, since the JSON reader would stop at the first bad one.
 pub data Export {
   streets: List<StreetRecord>,
-  barriers: List<Name> = [],  // junctions that no car can pass through
+  barriers: List<Text> = [],  // junctions that no car can pass through
   restrictions: List<RestrictionRecord> = [],
   pickups: List<PickupRecord> = [],
   drive_on: Side? = none,
   u_turns: u_turns.Setting = :junctions,
-  turnarounds: List<Name> = [],     // junctions where a car may turn around, under either setting
-  closed_streets: List<Name> = [],  // streets that no car may drive any part of
+  turnarounds: List<Text> = [],     // junctions where a car may turn around, under either setting
+  closed_streets: List<Text> = [],  // streets that no car may drive any part of
 }
 
-pub data StreetRecord { id: Name, from: Name, to: Name, meters: Meters, one_way: Bool = false }
+pub data StreetRecord { id: Text, from: Text, to: Text, meters: Int, one_way: Bool = false }
 
 // `at` is the junction between the first two streets. It settles which way each street is driven.
-pub data RestrictionRecord { id: Name, kind: RestrictionKind, streets: List<Name>, at: Name }
+pub data RestrictionRecord { id: Text, kind: RestrictionKind, streets: List<Text>, at: Text }
 pub type RestrictionKind = ban | mandatory
 
 // `meters` is how far the pickup is from its street's `from`, and `side` is as seen from there.
-pub data PickupRecord { id: Name, street: Name, meters: Meters, side: Side? = none }
+pub data PickupRecord { id: Text, street: Text, meters: Int, side: Side? = none }
 pub type Side = left | right
 
 pub Export is Json { null_is_none = false }
@@ -46,32 +44,12 @@ pub fn parse(source: [u8]) -> City {
 
 pub fn resolve(export: Export) -> City {
   var resolver = Resolver { policy: Policy { setting: export.u_turns } }
-  resolver.add_each("street", export.streets, it => it.id, (edit r, it) => r.add_street(it))
-  resolver.add_each(
-    "closed street",
-    export.closed_streets,
-    it => it,
-    (edit r, it) => r.close_street(it),
-  )
-  resolver.add_each("barrier", export.barriers, it => it, (edit r, it) => r.add_barrier(it))
-  resolver.add_each(
-    "turnaround",
-    export.turnarounds,
-    it => it,
-    (edit r, it) => r.add_turnaround(it),
-  )
-  resolver.add_each(
-    "restriction",
-    export.restrictions,
-    it => it.id,
-    (edit r, it) => r.add_restriction(it),
-  )
-  resolver.add_each(
-    "pickup",
-    export.pickups,
-    it => it.id,
-    (edit r, it) => r.add_pickup(it, export.drive_on),
-  )
+  resolver.add_each("street", export.streets, (edit r, it) => r.add_street(it))
+  resolver.add_each("closed street", export.closed_streets, (edit r, it) => r.close_street(it))
+  resolver.add_each("barrier", export.barriers, (edit r, it) => r.add_barrier(it))
+  resolver.add_each("turnaround", export.turnarounds, (edit r, it) => r.add_turnaround(it))
+  resolver.add_each("restriction", export.restrictions, (edit r, it) => r.add_restriction(it))
+  resolver.add_each("pickup", export.pickups, (edit r, it) => r.add_pickup(it, export.drive_on))
   if export.drive_on is none and export.pickups.any(it => it.side is not none) {
     resolver.mistakes.push(`"drive_on": is needed, since a pickup has a "side"`)
   }
@@ -86,7 +64,7 @@ pub fn resolve(export: Export) -> City {
 type Resolver {
   city: City = City {},
   junction_ids: Map<Text, JunctionId> = Map(),
-  street_ids: Map<Text, StreetId> = Map(),
+  street_ids: Map<Text, StreetId?> = Map(),  // none for a street that has a mistake
   policy: Policy,
   mistakes: List<Text> = [],
 }
@@ -94,22 +72,81 @@ type Resolver {
 // What's wrong with one record.
 data Mistake { reason: Text }
 
-// Adds each record of one kind, or notes why it can't be added.
-fn Resolver.add_each<T>(
+// A name that's blank, or meters that are out of range. `path` leads to it from its record.
+data BadValue { path: Text, reason: Text }
+
+trait Record {
+  name(self) -> Str
+  bad_values(self) -> List<BadValue>
+}
+
+Text is Record {
+  fn name(self) -> Str { self }
+  fn bad_values(self) -> List<BadValue> { check_name("", self) }
+}
+
+StreetRecord is Record {
+  fn name(self) -> Str { @id }
+
+  fn bad_values(self) -> List<BadValue> {
+    check_name(".id", @id)
+      + check_name(".from", @from)
+      + check_name(".to", @to)
+      + check_meters(@meters)
+  }
+}
+
+RestrictionRecord is Record {
+  fn name(self) -> Str { @id }
+
+  fn bad_values(self) -> List<BadValue> {
+    var found = check_name(".id", @id)
+    for index, name in @streets { found += check_name(".streets[{index}]", name) }
+    found + check_name(".at", @at)
+  }
+}
+
+PickupRecord is Record {
+  fn name(self) -> Str { @id }
+
+  fn bad_values(self) -> List<BadValue> {
+    check_name(".id", @id) + check_name(".street", @street) + check_meters(@meters)
+  }
+}
+
+// A blank name is probably missing data, and would join streets that don't meet.
+fn check_name(path: Str, name: Str) -> List<BadValue> {
+  if name.is_blank() { [BadValue { path, reason: "can't be blank" }] } else { [] }
+}
+
+fn check_meters(meters: Int) -> List<BadValue> {
+  if Meters.of(meters) is not none { return [] }
+  [BadValue { path: ".meters", reason: "must be 0 to {Meters.max_value()}" }]
+}
+
+// Adds each record of one kind, and notes its bad values and the first of its other mistakes.
+fn Resolver.add_each<T: Record>(
   edit self,
   kind: Str,
   records: [T],
-  id_of: fn(T) -> Text,
   add: fn(edit Resolver, T) fails Mistake,
 ) {
+  list = "{kind.replace(" ", "_")}s"
   var seen = Set<Text>()
-  for record in records {
-    id = id_of(record)
-    {
-      if not seen.add(id) { fail Mistake { reason: "it's listed twice" } }
-      add(edit self, record)
-    } catch mistake {
-      @mistakes.push("{kind} {json.quote(id)}: {mistake.reason}")
+  for index, record in records {
+    name = record.name()
+    for bad in record.bad_values() {
+      owner = if name.is_blank() { "" } else { " ({kind} {json.quote(name)})" }
+      @mistakes.push("\"{list}[{index}]{bad.path}\": {bad.reason}{owner}")
+    }
+
+    // Even a repeated record is added, since a street names its junctions.
+    var reason: Text? = none
+    add(edit self, record) catch mistake { reason = mistake.reason }
+    if not name.is_blank() and not seen.add(name) { reason = "it's listed twice" }
+    if reason is some(why) {
+      subject = if name.is_blank() { "\"{list}[{index}]\"" } else { "{kind} {json.quote(name)}" }
+      @mistakes.push("{subject}: {why}")
     }
   }
 }
@@ -117,12 +154,17 @@ fn Resolver.add_each<T>(
 fn Resolver.add_street(edit self, record: StreetRecord) {
   from = @add_junction(record.from)
   to = @add_junction(record.to)
+  if @street_ids.has(record.id) or not record.bad_values().is_empty() {
+    @street_ids[record.id] = none
+    return
+  }
+
   @street_ids[record.id] = StreetId(@city.map.streets.size)
   @city.map.add_street(Street {
     name: record.id,
     from,
     to,
-    meters: record.meters,
+    meters: Meters(record.meters),
     is_one_way: record.one_way,
   })
 }
@@ -135,23 +177,33 @@ fn Resolver.add_junction(edit self, name: Str) -> JunctionId {
   id
 }
 
-fn Resolver.close_street(edit self, name: Str) { @city.map.close_street(@street_named(name)) }
+fn Resolver.close_street(edit self, name: Str) {
+  if @street_named(name) is some(street) { @city.map.close_street(street) }
+}
 
-fn Resolver.add_barrier(edit self, name: Str) { @policy.barriers.add(@junction_named(name)) }
+fn Resolver.add_barrier(edit self, name: Str) {
+  if @junction_named(name) is some(junction) { @policy.barriers.add(junction) }
+}
 
-fn Resolver.add_turnaround(edit self, name: Str) { @policy.turnarounds.add(@junction_named(name)) }
+fn Resolver.add_turnaround(edit self, name: Str) {
+  if @junction_named(name) is some(junction) { @policy.turnarounds.add(junction) }
+}
 
 fn Resolver.add_restriction(edit self, record: RestrictionRecord) {
   if record.streets.size < 2 { fail Mistake { reason: "it needs at least two streets" } }
 
+  // Where the next street has to begin. That's one junction, unless a mistake leaves it in doubt.
   first_turn = @junction_named(record.at)
-  var lanes: List<Lane> = [@lane_at(first_turn, record.streets[0], is_arriving: true)]
-  var junction = first_turn
-  for name in record.streets[1..] {
-    lane = @lane_at(junction, name, is_arriving: false)
-    lanes.push(lane)
-    junction = @city.map.end_of(lane)
+  var junctions: List<JunctionId> = if first_turn is some(at) { [at] } else { [] }
+  var lanes = List<Lane>()
+  for index, name in record.streets {
+    fitting = @lanes_at(junctions, name, is_arriving: index == 0)
+    lanes.extend(fitting)
+    if index > 0 or first_turn is none { junctions = fitting.map(lane => @city.map.end_of(lane)) }
   }
+
+  // After a mistake there may not be just one lane for each street, and no rule is needed.
+  if not @mistakes.is_empty() { return }
 
   kind: turns.Kind = match record.kind {
     :ban => :ban
@@ -161,10 +213,11 @@ fn Resolver.add_restriction(edit self, record: RestrictionRecord) {
   @city.rules.add(Rule { kind, lanes, restriction: record.id })
 }
 
-// The lane of a street that arrives at a junction, or that leaves it. It may be closed, or go the
-// wrong way down a one-way street, since real maps ban such turns too.
-fn Resolver.lane_at(self, junction: JunctionId, name: Str, is_arriving: Bool) -> Lane {
-  id = @street_named(name)
+// The lanes of a street that arrive at one of these junctions, or that leave one. If none is known,
+// any will do. A lane may be closed, or go the wrong way down a one-way street, since real maps ban
+// such turns too.
+fn Resolver.lanes_at(self, junctions: [JunctionId], name: Str, is_arriving: Bool) -> List<Lane> {
+  id = @street_named(name) else return []
   street = @city.map.streets[id]
   if street.from == street.to and not street.is_one_way {
     fail Mistake {
@@ -173,22 +226,30 @@ fn Resolver.lane_at(self, junction: JunctionId, name: Str, is_arriving: Bool) ->
   }
 
   (near, far) = if is_arriving { (street.to, street.from) } else { (street.from, street.to) }
-  if near == junction { return Lane { street: id, direction: :forward } }
-  if far == junction { return Lane { street: id, direction: :backward } }
-  junction_name = @city.map.junctions[junction].name
-  fail Mistake { reason: "{json.quote(name)} has no end at {json.quote(junction_name)}" }
+  var lanes = List<Lane>()
+  if junctions.is_empty() or junctions.has(near) {
+    lanes.push(Lane { street: id, direction: :forward })
+  }
+
+  if far != near and (junctions.is_empty() or junctions.has(far)) {
+    lanes.push(Lane { street: id, direction: :backward })
+  }
+
+  if not lanes.is_empty() { return lanes }
+  names = junctions.map(junction => json.quote(@city.map.junctions[junction].name))
+  fail Mistake { reason: "{json.quote(name)} has no end at {names.join(" or ")}" }
 }
 
 fn Resolver.add_pickup(edit self, record: PickupRecord, drive_on: Side?) {
-  street = @street_named(record.street)
+  street = @street_named(record.street) else return
+  meters = Meters.of(record.meters) else return
   length = @city.map.streets[street].meters
-  if record.meters > length {
-    fail Mistake { reason: "it's {record.meters} m along a street of {length} m" }
+  if meters > length {
+    fail Mistake { reason: "it's {meters} m along a street of {length} m" }
   }
 
   facing = facing_for(@city.map.streets[street], record.side, drive_on)
-  place = Place { street, meters: record.meters, facing }
-  @city.pickups.push(Pickup { name: record.id, place })
+  @city.pickups.push(Pickup { name: record.id, place: Place { street, meters, facing } })
 }
 
 // The way that a car has to face to have a pickup on its driving side, if that matters.
@@ -197,10 +258,18 @@ fn facing_for(street: Street, side: Side?, drive_on: Side?) -> Direction? {
   if side == drive_on { :forward } else { :backward }
 }
 
-fn Resolver.junction_named(self, name: Str) -> JunctionId {
-  @junction_ids.get(name) else fail Mistake { reason: "there's no junction {json.quote(name)}" }
+// Returns none for a blank name, which has been reported already.
+fn Resolver.junction_named(self, name: Str) -> JunctionId? {
+  if name.is_blank() { return none }
+  id = @junction_ids.get(name)
+    else fail Mistake { reason: "there's no junction {json.quote(name)}" }
+  id
 }
 
-fn Resolver.street_named(self, name: Str) -> StreetId {
-  @street_ids.get(name) else fail Mistake { reason: "there's no street {json.quote(name)}" }
+// Returns none for a blank name or a street with a mistake, so that nothing is checked against it.
+fn Resolver.street_named(self, name: Str) -> StreetId? {
+  if name.is_blank() { return none }
+  some(id) = @street_ids.get(name)
+    else fail Mistake { reason: "there's no street {json.quote(name)}" }
+  id
 }

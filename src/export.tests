@@ -148,3 +148,35 @@ test "sides without `drive_on` are reported once, along with the other mistakes"
     `"drive_on": is needed, since a pickup has a "side"`,
   ]
 }
+
+test "nothing is checked against a street with a mistake, but the streets around it are" {
+  expect city_of(
+    "A-B B-C B-C C-D D-E Y-Z",
+    [
+      restriction("through", :ban, "AB BC YZ", "B"),
+      restriction("before", :ban, "AB YZ BC", "B"),
+      restriction("first", :ban, "BC CD", "A"),
+      restriction("after", :ban, "AB BC CD YZ", "B"),
+    ],
+    pickups: [("BC", 101)],
+    closed: "BC",
+  ) fails Mistakes {
+    messages: [
+      `street "BC": it's listed twice`,
+      `restriction "before": "YZ" has no end at "B"`,
+      `restriction "first": "CD" has no end at "A"`,
+      `restriction "after": "YZ" has no end at "D" or "C"`,
+    ],
+  }
+}
+
+test "a repeated record's blank names and bad meters are reported too" {
+  pickup = `{"id": "p", "street": " ", "meters": -999999999999999999}`
+  expect mistakes_in(`{"streets": [], "pickups": [` + "{pickup}, {pickup}]}") == [
+    `"pickups[0].street": can't be blank (pickup "p")`,
+    `"pickups[0].meters": must be 0 to 4294967295 (pickup "p")`,
+    `"pickups[1].street": can't be blank (pickup "p")`,
+    `"pickups[1].meters": must be 0 to 4294967295 (pickup "p")`,
+    `pickup "p": it's listed twice`,
+  ]
+}

@@ -5,7 +5,7 @@ import ./output { PieceRecord }
 import ./traffic_law { Leg, legal_turns, legs_of, legs_on, serves }
 
 // It's on the last of its `recent` legs, beside the pickups at `meters`, or else at the leg's end.
-pub data Car { recent: List<Leg>, meters: u32? = none }
+pub data Car { recent: List<Leg>, meters: Int? = none }
 
 // A drive to the next pickup or junction.
 pub data Move { piece: PieceRecord, car: Car }
@@ -75,7 +75,7 @@ pub fn networks(map: Export) -> List<List<Car>> {
 }
 
 // Drives along the last leg, from a pickup or else from the leg's start.
-pub fn move_along(map: Export, recent: [Leg], from: u32? = none) -> Move {
+pub fn move_along(map: Export, recent: [Leg], from: Int? = none) -> Move {
   leg = recent[recent.size - 1]
   var ahead = map.pickups.filter(it => serves(map, leg, it)).map(it => it.meters)
   if from is some(here) {
@@ -89,8 +89,8 @@ pub fn move_along(map: Export, recent: [Leg], from: u32? = none) -> Move {
     piece: PieceRecord {
       street: leg.street.id,
       direction: if leg.is_forward { :forward } else { :backward },
-      from_meters: from else start,
-      to_meters: next else end,
+      from_meters: u32(from else start),
+      to_meters: u32(next else end),
     },
     car: Car { recent, meters: next },
   }

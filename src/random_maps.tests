@@ -16,7 +16,7 @@ pub fn random_export(seed: u64) -> Export {
       id: "s{n}",
       from: "J{from}",
       to: "J{to}",
-      meters: u32(rng.below(6)),
+      meters: rng.below(6),
       one_way: rng.below(3) == 0,
     })
   }
@@ -28,7 +28,7 @@ pub fn random_export(seed: u64) -> Export {
 
   for n in 0..1 + rng.below(4) {
     street = any_street(edit rng, map.streets)
-    meters = u32(rng.below(Int(street.meters) + 1))
+    meters = rng.below(street.meters + 1)
     map.pickups.push(PickupRecord { id: "p{n}", street: street.id, meters })
   }
 

@@ -82,7 +82,7 @@ test "an empty map has nothing stranded" { expect stranded_in(city_of("")) == []
 fn rank(map: Export, network: [Car]) -> (Int, Int) {
   pickups = map.pickups.count(pickup => network.any(car => car.is_beside(map, pickup)))
   driven = map.streets.filter(street => network.any(car => car.leg().street == street))
-  (driven.sum(street => Int(street.meters)), pickups)
+  (driven.sum(street => street.meters), pickups)
 }
 
 fn stranded_from(map: Export, network: [Car]) -> List<StrandedRecord> {
@@ -120,7 +120,7 @@ test "the stranded pickups and their reasons are exactly the model's" (seed: u64
 test "just the pickups outside a town are stranded, if it has most of the road" (seed: u64) {
   outside = each_export(seed)
   var map = copy outside
-  meters = u32(outside.streets.sum(street => Int(street.meters)) + 1)
+  meters = outside.streets.sum(street => street.meters) + 1
   map.streets.push(StreetRecord { id: "town", from: "T", to: "U", meters })
   if each(true, false) {
     map.pickups.push(PickupRecord { id: "hotel", street: "town", meters })

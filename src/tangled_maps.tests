@@ -35,7 +35,7 @@ pub fn tangled_export(seed: u64) -> Export {
 
   for n in 0..rng.below(7) {
     street = pick(edit rng, map.streets)
-    meters = u32(rng.below(Int(street.meters) + 1))
+    meters = rng.below(street.meters + 1)
     map.pickups.push(PickupRecord { id: "p{n}", street: street.id, meters })
   }
 
@@ -56,7 +56,7 @@ fn random_streets(edit rng: Rng) -> List<StreetRecord> {
       id: "s{n}",
       from: "J{district}.{from}",
       to: "J{far_district}.{(from + 1 + rng.below(2)) % junction_count}",
-      meters: u32(rng.below(10)),
+      meters: rng.below(10),
       one_way: is_bridge or rng.below(3) == 0,
     }
   })
