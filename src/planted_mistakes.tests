@@ -4,17 +4,13 @@ import random { Rng }
 import ./export { Export, PickupRecord, RestrictionRecord, StreetRecord }
 import ./tangled_maps { each_export }
 
-// An Export can't hold these mistakes, so they're put in once it's JSON.
-const blank = "BLANK"
-const bad_meters = 4_000_000_001
-
-type Planter { map: Export, rng: Rng, expected: List<Text> = [] }
+type Planter { map: Export, rng: Rng, blank: Text, bad_meters: Int, expected: List<Text> = [] }
 
 fn Planter.is_time(edit self) -> Bool { @rng.below(6) == 0 }
 
 // How messages name a record that has an id.
 fn owner(kind: Str, id: Str) -> Text {
-  if id == blank { "" } else { " ({kind} \"{id}\")" }
+  if id.is_blank() { "" } else { " ({kind} \"{id}\")" }
 }
 
 fn Planter.expect_blank(edit self, path: Str, owner: Str = "") {
@@ -26,7 +22,7 @@ fn Planter.expect_bad_meters(edit self, path: Str, owner: Str) {
 }
 
 fn Planter.expect_mistake(edit self, kind: Str, id: Str, path: Str, reason: Str) {
-  @expected.push(if id == blank { "\"{path}\": {reason}" } else { "{kind} \"{id}\": {reason}" })
+  @expected.push(if id.is_blank() { "\"{path}\": {reason}" } else { "{kind} \"{id}\": {reason}" })
 }
 
 // Any street may be spoiled, or be replaced by a bad one that restrictions and pickups don't fit.
@@ -46,12 +42,12 @@ fn Planter.spoil_streets(edit self) {
 
     if fault == 0 { @expected.push("street \"{street.id}\": it's listed twice") }
     if fault == 1 or @is_time() {
-      bad.to = blank
+      bad.to = @blank
       @expect_blank("{path}.to", owner("street", street.id))
     }
 
     if fault >= 2 or @is_time() {
-      bad.meters = bad_meters
+      bad.meters = @bad_meters
       @expect_bad_meters(path, owner("street", street.id))
     }
 
@@ -60,7 +56,7 @@ fn Planter.spoil_streets(edit self) {
 
   while @is_time() {
     index = @map.streets.size
-    @map.streets.push(StreetRecord { id: blank, from: blank, to: "new{index}", meters: 1 })
+    @map.streets.push(StreetRecord { id: @blank, from: @blank, to: "new{index}", meters: 1 })
     @map.turnarounds.push("new{index}")
     for field in ["id", "from"] { @expect_blank("streets[{index}].{field}") }
   }
@@ -75,7 +71,7 @@ fn Planter.spoil_lists(edit self) {
         else => @map.closed_streets
       }
 
-      names.push(blank)
+      names.push(@blank)
       index = names.size - 1
       @expect_blank("{list}[{index}]")
     }
@@ -85,18 +81,18 @@ fn Planter.spoil_lists(edit self) {
 fn Planter.spoil_restriction(edit self, take record: RestrictionRecord) {
   path = "restrictions[{@map.restrictions.size}]"
   if @is_time() {
-    record.id = blank
+    record.id = @blank
     @expect_blank("{path}.id")
   }
 
   if @is_time() {
-    record.at = blank
+    record.at = @blank
     @expect_blank("{path}.at", owner("restriction", record.id))
   }
 
   for index in 0..record.streets.size {
     if not @is_time() { continue }
-    record.streets[index] = blank
+    record.streets[index] = @blank
     @expect_blank("{path}.streets[{index}]", owner("restriction", record.id))
   }
 
@@ -111,12 +107,12 @@ fn Planter.spoil_restriction(edit self, take record: RestrictionRecord) {
 fn Planter.spoil_pickup(edit self, take record: PickupRecord) {
   path = "pickups[{@map.pickups.size}]"
   if @is_time() {
-    record.id = blank
+    record.id = @blank
     @expect_blank("{path}.id")
   }
 
   if @is_time() {
-    record.street = blank
+    record.street = @blank
     @expect_blank("{path}.street", owner("pickup", record.id))
   } else if @is_time() {
     record.street = "Nowhere"
@@ -124,7 +120,7 @@ fn Planter.spoil_pickup(edit self, take record: PickupRecord) {
   }
 
   if @is_time() {
-    record.meters = bad_meters
+    record.meters = @bad_meters
     @expect_bad_meters(path, owner("pickup", record.id))
   }
 
@@ -136,6 +132,8 @@ test "every planted mistake is reported once, and nothing else is" (seed: u64) {
   var planter = Planter {
     map: Export { ..sound, restrictions: [], pickups: [] },
     rng: random.new(seed +% 2),
+    blank: each("", " "),
+    bad_meters: each(-1, 4_294_967_296),
   }
 
   planter.spoil_streets()
@@ -143,10 +141,7 @@ test "every planted mistake is reported once, and nothing else is" (seed: u64) {
   for record in sound.restrictions { planter.spoil_restriction(record) }
   for record in sound.pickups { planter.spoil_pickup(record) }
 
-  source = json.encode(planter.map)
-    .replace(blank, each("", " "))
-    .replace("{bad_meters}", each("-1", "4294967296"))
   var reported = List<Text>()
-  _ = export.parse(source) catch mistakes { reported = mistakes.messages }
+  _ = export.parse(json.encode(planter.map)) catch mistakes { reported = mistakes.messages }
   expect reported.sorted() == planter.expected.sorted()
 }
