@@ -156,7 +156,8 @@ test "--out replaces a file just if it's empty or begins as a graph does" (
   opening: List<Token> = each([], [:brace], [:brace, :points])
   gap = each("", " \t\r\n", " ".repeat(Int(long_gap)))
   before = (opening + tokens).map(token => gap + token.spelling).join("")
-  is_graph = (opening + tokens).filter(token => token is not :nothing) is [:brace, :points, ..]
+  is_graph = before.trim_start().strip_prefix(`{`) is some(rest)
+    and rest.trim_start().starts_with(`"points"`)
   with_tool(() => {
     write_file("graph.json", before)
     result = run_command("town.json --out graph.json")
