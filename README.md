@@ -13,7 +13,8 @@ example, the U-turn through the gap is banned, so the drive from the hotel to th
 turning around at a gate, and not 125 m. The depot is stranded behind that gate.
 
 `--out` replaces a file only if it's empty or begins as a graph does, with `{` and then `"points"`.
-So it never replaces an export. **The shell's `>` and `>>` aren't guarded**, and can spoil one.
+So it never replaces an export, unless another program puts one there during the run.
+**The shell's `>` and `>>` aren't guarded**, and can spoil one.
 
 These figures are for a grid city of 2 million streets, 250,000 restrictions and 200,000 pickups.
 The graph is larger under `"listed"`, where a junction needs a copy for each two-way street into it.
