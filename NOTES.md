@@ -1,7 +1,8 @@
 # Notes
 
 ## Open questions about the spec
-None.
+- Should an `--out` file that can't be read always exit with 2? It exits with 3 if it happens to be
+  the export's size, since it's then read earlier, to compare the two. It's kept either way.
 
 ## Rules that must always hold
 1. No route goes through a banned turn or a barrier, past a mandatory turn, the wrong way down a
@@ -85,7 +86,7 @@ None.
 ### Saving
 - `--out` is looked at only after the export has passed its checks. Its folder has to exist.
 - `--out` keeps a file that it can't read, that holds only white space, or that begins with a
-  byte-order mark, and exits with 2.
+  byte-order mark, and exits with 2, apart from the open question above.
 - `--out` writes to a device, a pipe or a standard stream whatever that holds, unless it's where the
   export came from, or a file with exactly the same bytes.
 - A run that's killed as it saves may leave a hidden file beside `--out`. The next save removes it.

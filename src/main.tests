@@ -576,3 +576,179 @@ test "bad meters hide no other mistake, and a repeated street invents none" with
     ])
   })
 }
+
+const barred_graph = `
+  {
+    "points": [
+      {"id":0,"junction":"A"},
+      {"id":1,"junction":"X"}
+    ],
+    "links": [
+      {"id":0,"from":0,"to":1,"meters":50,"streets":[{"street":"in","direction":"forward","from_meters":0,"to_meters":50}]}
+    ],
+    "pickups": [],
+    "stranded": [],
+    "contradictions": [
+      {"at":"X","from":"in","closed":["on"],"restrictions":["go","stop"],"barrier":true,"one_way":false}
+    ]
+  }
+
+  `
+
+test "a barrier is named among the sides of a dispute" with scenarios {
+  barred = `
+    {
+      "streets": [
+        {"id": "in", "from": "A", "to": "X", "meters": 50, "one_way": true},
+        {"id": "on", "from": "X", "to": "B", "meters": 70, "one_way": true}
+      ],
+      "barriers": ["X"],
+      "restrictions": [
+        {"id": "go", "kind": "mandatory", "streets": ["in", "on"], "at": "X"},
+        {"id": "stop", "kind": "ban", "streets": ["in", "on"], "at": "X"}
+      ]
+    }
+    `
+  dispute = `the turn at "X" from "in" into "on" is disputed and stays closed`
+  sides = `restriction "go", restriction "stop", a barrier`
+  with_tool(() => {
+    expect run_command("", input: barred)
+      == CommandResult { stdout: barred_graph, stderr: "plain-roads: {dispute}: {sides}\n" }
+  })
+}
+
+const weave_graph = `
+  {
+    "points": [
+      {"id":0,"junction":"A"},
+      {"id":1,"junction":"X"},
+      {"id":2,"junction":"C"},
+      {"id":3,"junction":"D"},
+      {"id":4,"junction":"Y"}
+    ],
+    "links": [
+      {"id":0,"from":0,"to":4,"meters":90,"streets":[{"street":"ramp","direction":"forward","from_meters":0,"to_meters":10},{"street":"bridge","direction":"forward","from_meters":0,"to_meters":30},{"street":"ahead","direction":"forward","from_meters":0,"to_meters":50}]},
+      {"id":1,"from":1,"to":2,"meters":50,"streets":[{"street":"side","direction":"forward","from_meters":0,"to_meters":20},{"street":"bridge","direction":"forward","from_meters":0,"to_meters":30}]},
+      {"id":2,"from":2,"to":3,"meters":40,"streets":[{"street":"left","direction":"forward","from_meters":0,"to_meters":40}]},
+      {"id":3,"from":2,"to":4,"meters":50,"streets":[{"street":"ahead","direction":"forward","from_meters":0,"to_meters":50}]}
+    ],
+    "pickups": [],
+    "stranded": [],
+    "contradictions": []
+  }
+
+  `
+
+test "a ban over three streets binds only the cars that come by its first" with scenarios {
+  weave = `
+    {
+      "streets": [
+        {"id": "ramp", "from": "A", "to": "B", "meters": 10, "one_way": true},
+        {"id": "side", "from": "X", "to": "B", "meters": 20, "one_way": true},
+        {"id": "bridge", "from": "B", "to": "C", "meters": 30, "one_way": true},
+        {"id": "left", "from": "C", "to": "D", "meters": 40, "one_way": true},
+        {"id": "ahead", "from": "C", "to": "Y", "meters": 50, "one_way": true}
+      ],
+      "restrictions": [
+        {"id": "no-weave", "kind": "ban", "streets": ["ramp", "bridge", "left"], "at": "B"}
+      ]
+    }
+    `
+  with_tool(() => {
+    expect run_command("", input: weave) == CommandResult { stdout: weave_graph }
+  })
+}
+
+const empty_graph = `
+  {
+    "points": [],
+    "links": [],
+    "pickups": [],
+    "stranded": [],
+    "contradictions": []
+  }
+
+  `
+
+test "an export with no streets has an empty graph" with scenarios {
+  with_tool(() => {
+    expect run_command("", input: `{"streets": []}`) == CommandResult { stdout: empty_graph }
+  })
+}
+
+test "--out keeps the export under its short name, and a file of white space" with scenarios {
+  with_tool(() => {
+    write_file("blank.json", " \n")
+    expect run_command("town.json -o ./town.json") == CommandResult {
+      exit_code: 2,
+      stderr: `plain-roads: --out names the export itself: "./town.json"` + "\n",
+    }
+
+    expect run_command("town.json --out blank.json") == CommandResult {
+      exit_code: 2,
+      stderr: `plain-roads: --out names a file that isn't a graph: "blank.json"` + "\n",
+    }
+
+    expect read_file("town.json") == town and read_file("blank.json") == " \n"
+  })
+}
+
+test "--out makes no folder" with scenarios {
+  with_tool(() => {
+    expect run_command("town.json --out missing/graph.json").exit_code == 3
+    expect not main_host().edit_disk(disk => disk.is_folder("missing"))
+  })
+}
+
+test "a mistake in the export is reported, and not a bad --out beside it" with scenarios {
+  with_tool(() => {
+    mistaken = town.replace("]}", `], "barriers": ["Nowhere"]}`)
+    write_file("town.json", mistaken)
+    write_file("notes.txt", "Keep this.\n")
+    expect run_command("town.json --out {each("notes.txt", "town.json")}") == CommandResult {
+      exit_code: 1,
+      stderr: `plain-roads: barrier "Nowhere": there's no junction "Nowhere"` + "\n",
+    }
+
+    expect read_file("town.json") == mistaken and read_file("notes.txt") == "Keep this.\n"
+  })
+}
+
+test "--out keeps a file that it can't read" with scenarios {
+  // A file of the export's size is read earlier, to compare the two.
+  (kept, exit_code, message) = each(
+    (old_graph + "\n", 2, `"graph.json": access is denied`),
+    (town.replace("5", "6"), 3, `couldn't write the graph: "graph.json": access is denied`),
+  )
+  with_tool(() => {
+    write_file("graph.json", kept)
+    main_host().edit_disk(disk => {
+      with Fs, Disk, FileInfo, FileControl = edit disk { file_details.chmod("graph.json", 0o200) }
+    })
+
+    expect run_command("town.json --out graph.json")
+      == CommandResult { exit_code, stderr: "plain-roads: {message}\n" }
+    expect read_file("graph.json") == kept
+  })
+}
+
+test "a restriction is still checked beyond a street with a mistake" with scenarios {
+  source = `
+    {
+      "streets": [
+        {"id": "a", "from": "A", "to": "B", "meters": 10},
+        {"id": "b", "from": "B", "to": "C", "meters": -1},
+        {"id": "c", "from": "C", "to": "D", "meters": 10},
+        {"id": "far", "from": "Y", "to": "Z", "meters": 10}
+      ],
+      "restrictions": [
+        {"id": "no-through", "kind": "ban", "streets": ["a", "b", "c", "far"], "at": "B"}
+      ],
+      "pickups": [{"id": "hotel", "street": "b", "meters": 500}]
+    }
+    `
+  with_tool(() => expect_mistakes(source, [
+    `"streets[1].meters": must be 0 to 4294967295 (street "b")`,
+    `restriction "no-through": "far" has no end at "D" or "C"`,
+  ]))
+}
