@@ -2,7 +2,7 @@
 // in and one way out, so that a route has no choice to make there, and if cars don't turn around.
 part collapse_proof
 
-import ./export { City }
+import ./city { City }
 import ./roads { Link, PointId, Roads, Stop }
 import ./routes { is_true_to }
 

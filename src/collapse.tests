@@ -1,5 +1,5 @@
+import ./city { City }
 import ./conversion
-import ./export { City }
 import ./sketch { city_of }
 
 // Each link that covers any road, as its streets and its length.

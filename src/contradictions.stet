@@ -1,7 +1,7 @@
 // Finds the turns that are both mandatory and closed. Finding them changes nothing in the graph,
 // where such a turn is closed already.
+import ./city { City }
 import ./copies { Layout }
-import ./export { City }
 import ./streets { Lane }
 import ./turns { Progress }
 

@@ -1,8 +1,8 @@
 // The steps from a checked export to its graph.
+import ./city { City }
 import ./collapse
 import ./contradictions { Contradiction }
 import ./copies
-import ./export { City }
 import ./merging
 import ./paving
 import ./roads { Roads }

@@ -2,7 +2,7 @@
 // says all that there is to know about where it may go.
 part copies_proof
 
-import ./export { City, Pickup }
+import ./city { City, Pickup }
 import ./streets { JunctionId, Lane, StreetMap }
 import ./turns { Progress }
 

@@ -3,6 +3,7 @@ import json { Json }
 import ./conversion
 import ./export { Export }
 import ./output { ContradictionRecord, LinkRecord, PointRecord, StopRecord, StrandedRecord }
+import ./resolver
 
 pub data Document {
   points: List<PointRecord>,
@@ -30,7 +31,7 @@ pub fn Document.distance(self, from: Str, to: Str) -> Int? {
 }
 
 pub fn document_for(map: Export) -> Document {
-  city = export.resolve(map)
+  city = resolver.resolve(map)
   var written = List<u8>()
   output.write(city, conversion.convert(city), bytes => written.extend(bytes))
   json.decode_strict<Document>(written)

@@ -4,13 +4,14 @@ import file_details
 import io
 import json
 import system
+import ./city { City }
 import ./conversion
-import ./export
 import ./output
+import ./resolver
 
 // Nothing is written until the export and the place for the graph have passed their checks, and
 // there's no other way to write.
-claim before io.save_or_print(_, _) { export.parse returned _ }
+claim before io.save_or_print(_, _) { resolver.parse returned _ }
 claim before io.save_or_print(out, _) { check_out(out) returned _ }
 claim never uses files except [files.read, io.save_or_print]
 
@@ -23,7 +24,7 @@ data Options {
 Options is cli.Cli { export as "EXPORT", out as "-o --out FILE" }
 
 type Failure =
-  | bad_export(export.Mistakes)
+  | bad_export(resolver.Mistakes)
   | unreadable(io.Error)
   | unwritten(io.Error)
   | same_file(Text)
@@ -44,12 +45,12 @@ fn would_overwrite_export(options: Options, source: [u8]) -> Bool {
     and io.read(out.path()) == source
 }
 
-fn read_city(options: Options) -> export.City {
+fn read_city(options: Options) -> City {
   source = io.reader_or_stdin(options.export?.path()).read_all() catch e {
     fail Failure.unreadable(e)
   }
 
-  city = export.parse(source) catch mistakes { fail Failure.bad_export(mistakes) }
+  city = resolver.parse(source) catch mistakes { fail Failure.bad_export(mistakes) }
   is_refused = would_overwrite_export(options, source) catch e { fail Failure.unwritten(e) }
   if is_refused and options.out is some(out) { fail Failure.same_file(out.text()) }
   city

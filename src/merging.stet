@@ -2,8 +2,8 @@
 // no car can get to, and merges those from which the same routes are open.
 part merging_proof
 
+import ./city { City }
 import ./copies { CopyId, Exit, JunctionCopy, Layout }
-import ./export { City }
 import ./streets { JunctionId, StreetMap }
 
 pub fn simplify(city: City, layout: Layout) -> Layout {

@@ -1,6 +1,8 @@
+import ./city { City }
 import ./document { document_for }
-import ./export { City }
+import ./export { Export }
 import ./model_car { cars_leaving, drivable_legs, move_along, networks, reached_from }
+import ./resolver
 import ./sketch { city_of, restriction }
 import ./tangled_maps { each_export, tangled_export }
 
@@ -57,8 +59,8 @@ fn legs_until_different(layout: Layout, a: CopyId, b: CopyId) -> Int? {
 }
 
 // That number, for every two copies of a junction.
-fn differences(map: export.Export) -> List<Int?> {
-  city = export.resolve(map)
+fn differences(map: Export) -> List<Int?> {
+  city = resolver.resolve(map)
   layout = simplify(city, copies.explore(city))
   var found = List<Int?>()
   for a: CopyId, first in layout.copies {

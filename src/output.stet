@@ -1,9 +1,9 @@
 // The JSON that the command writes. Each record has a line to itself, so that the file can be
 // searched and compared, and so that a large one is never held in memory.
 import json { Json }
+import ./city { City, Pickup }
 import ./contradictions { Contradiction }
 import ./conversion { Conversion }
-import ./export { City, Pickup }
 import ./roads { Link, Piece, Point, Stop }
 import ./routes
 import ./stranded { Reason, Stranded }

@@ -1,6 +1,7 @@
 import ./conversion
 import ./export { Export, RestrictionRecord }
 import ./model_car { all_cars }
+import ./resolver
 import ./tangled_maps { each_export }
 import ./traffic_law { is_closed, legs_of, named_next }
 
@@ -19,7 +20,7 @@ fn expected_warning(map: Export, record: RestrictionRecord) -> Text? {
 
 test "just the restrictions that call for a warning get one, in the export's order" (seed: u64) {
   map = each_export(seed)
-  city = export.resolve(map)
+  city = resolver.resolve(map)
   converted = conversion.convert(city)
   expected = map.restrictions.filter_map(record => expected_warning(map, record))
   lines = warnings(city, converted)
@@ -31,7 +32,7 @@ test "just the restrictions that call for a warning get one, in the export's ord
 
 test "each restriction that sends some car into a closed street is named" (seed: u64) {
   map = each_export(seed)
-  city = export.resolve(map)
+  city = resolver.resolve(map)
   lines = warnings(city, conversion.convert(city))
   for car in all_cars(map).filter(car => car.meters is none) {
     for record in map.restrictions {

@@ -4,8 +4,8 @@
 // attached to all of them. So a car that only passes a pickup stays bound by its rules.
 part paving_proof, paving_trips_proof
 
+import ./city { City }
 import ./copies { CopyId, Exit, Layout }
-import ./export { City }
 import ./roads { Link, Piece, PointId, Roads, Stop }
 import ./streets { Lane, Meters, Place, StreetMap }
 

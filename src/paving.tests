@@ -1,5 +1,6 @@
 import graph
 import ./export { Export, PickupRecord, Side }
+import ./resolver
 import ./sketch { city_of, restriction, sketch }
 
 // What a route engine finds as the shortest way from one pickup to another.
@@ -55,7 +56,7 @@ fn curbs_at(meters: u32, streets: Str) -> City {
   sides: List<Side?> = [:right, :left, none]
   pickups =
     List.filled_by(3, n => PickupRecord { id: "p{n}", street: "AB", meters, side: sides[n] })
-  export.resolve(Export { ..sketch(streets), drive_on: :right, pickups })
+  resolver.resolve(Export { ..sketch(streets), drive_on: :right, pickups })
 }
 
 test "crossing the street takes a real drive, even at its very ends" {

@@ -2,6 +2,7 @@
 import json
 import random { Rng }
 import ./export { Export, PickupRecord, RestrictionRecord, StreetRecord }
+import ./resolver
 import ./tangled_maps { each_export }
 
 type Planter { map: Export, rng: Rng, blank: Text, bad_meters: Int, expected: List<Text> = [] }
@@ -142,6 +143,6 @@ test "every planted mistake is reported once, and nothing else is" (seed: u64) {
   for record in sound.pickups { planter.spoil_pickup(record) }
 
   var reported = List<Text>()
-  _ = export.parse(json.encode(planter.map)) catch mistakes { reported = mistakes.messages }
+  _ = resolver.parse(json.encode(planter.map)) catch mistakes { reported = mistakes.messages }
   expect reported.sorted() == planter.expected.sorted()
 }

@@ -2,7 +2,7 @@
 // conversion, and none of them is compiled into the program.
 part promises_proof, routes_proof
 
-import ./export { City }
+import ./city { City }
 import ./roads { GraphPath, Link, Piece, Point, PointId, Roads, pieces_of }
 import ./streets { Lane, StreetMap }
 

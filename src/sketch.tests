@@ -1,5 +1,7 @@
 // A short way to write small exports in tests.
-import ./export { City, Export, PickupRecord, RestrictionKind, RestrictionRecord, StreetRecord }
+import ./city { City }
+import ./export { Export, PickupRecord, RestrictionKind, RestrictionRecord, StreetRecord }
+import ./resolver
 import ./u_turns { Setting }
 
 // Each word is a street of 100 meters: "A-B" is two-way, and "A>B" is one-way. Both are called AB.
@@ -28,7 +30,7 @@ pub fn city_of(
   turnarounds: Str = "",
   closed: Str = "",
 ) -> City {
-  export.resolve(Export {
+  resolver.resolve(Export {
     ..sketch(streets),
     barriers: barriers.words().map(word => copy word),
     u_turns,

@@ -1,8 +1,10 @@
+import ./city { City }
 import ./conversion
 import ./document { document_for }
-import ./export { City, Export, PickupRecord, Side, StreetRecord }
+import ./export { Export, PickupRecord, Side, StreetRecord }
 import ./model_car { Car, cars_leaving, networks, reached_from }
 import ./output { StrandedRecord }
+import ./resolver
 import ./sketch { city_of, restriction, sketch }
 import ./tangled_maps { each_export }
 
@@ -68,7 +70,7 @@ test "a network passes a pickup only in a direction that serves it" {
 
   // With nowhere to turn around, each direction of the ring is a network.
   ring = Export { ..sketch("A-B B-C C-A"), drive_on: :right, pickups }
-  expect stranded_in(export.resolve(ring)) == ["cafe no_way_in_or_out"]
+  expect stranded_in(resolver.resolve(ring)) == ["cafe no_way_in_or_out"]
 }
 
 test "every pickup is stranded if a car can never come back" {

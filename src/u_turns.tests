@@ -1,5 +1,5 @@
+import ./city { City }
 import ./conversion
-import ./export { City }
 import ./sketch { city_of, restriction }
 
 // The streets on which a car can come to X and turn around there.
