@@ -6,6 +6,7 @@ import json
 import system
 import ./city { City }
 import ./conversion
+import ./mistakes { Mistakes }
 import ./output
 import ./resolver
 
@@ -24,7 +25,7 @@ data Options {
 Options is cli.Cli { export as "EXPORT", out as "-o --out FILE" }
 
 type Failure =
-  | bad_export(resolver.Mistakes)
+  | bad_export(Mistakes)
   | unreadable(io.Error)
   | unwritten(io.Error)
   | same_file(Text)

@@ -1,13 +1,10 @@
 // Checks an export, and looks up its names to make a city of it.
-import json
 import ./city { City, Pickup }
 import ./export { Export, PickupRecord, RestrictionRecord, Side, StreetRecord }
-import ./streets { Direction, JunctionId, Lane, Meters, Place, Street, StreetId }
+import ./mistakes { Check, Listing, Mistakes }
+import ./streets { Direction, JunctionId, Lane, Place, Street, StreetId }
 import ./turns { Rule }
 import ./u_turns { Policy }
-
-// Every mistake that was found, so that they can all be mended at once.
-pub data Mistakes { messages: List<Text> }
 
 pub fn parse(source: [u8]) -> City {
   decoded = export.decode(source) catch e { fail Mistakes { messages: ["{e}"] } }
@@ -15,18 +12,18 @@ pub fn parse(source: [u8]) -> City {
 }
 
 pub fn resolve(export: Export) -> City {
-  var resolver = Resolver { policy: Policy { setting: export.u_turns } }
-  resolver.add_each("street", export.streets, (edit r, it) => r.add_street(it))
-  resolver.add_each("closed street", export.closed_streets, (edit r, it) => r.close_street(it))
-  resolver.add_each("barrier", export.barriers, (edit r, it) => r.add_barrier(it))
-  resolver.add_each("turnaround", export.turnarounds, (edit r, it) => r.add_turnaround(it))
-  resolver.add_each("restriction", export.restrictions, (edit r, it) => r.add_restriction(it))
-  resolver.add_each("pickup", export.pickups, (edit r, it) => r.add_pickup(it, export.drive_on))
+  var resolver = Resolver { policy: Policy { setting: export.u_turns }, drive_on: export.drive_on }
+  resolver.add_each(:streets, export.streets, Resolver.add_street)
+  resolver.add_each(:closed_streets, export.closed_streets, Resolver.close_street)
+  resolver.add_each(:barriers, export.barriers, Resolver.add_barrier)
+  resolver.add_each(:turnarounds, export.turnarounds, Resolver.add_turnaround)
+  resolver.add_each(:restrictions, export.restrictions, Resolver.add_restriction)
+  resolver.add_each(:pickups, export.pickups, Resolver.add_pickup)
   if export.drive_on is none and export.pickups.any(it => it.side is not none) {
-    resolver.mistakes.push(`"drive_on": is needed, since a pickup has a "side"`)
+    resolver.messages.push(`"drive_on": is needed, since a pickup has a "side"`)
   }
 
-  if not resolver.mistakes.is_empty() { fail Mistakes { messages: resolver.mistakes } }
+  if not resolver.messages.is_empty() { fail Mistakes { messages: resolver.messages } }
 
   var city = take resolver.city
   u_turns.add_rules(edit city.rules, city.map, resolver.policy)
@@ -38,107 +35,56 @@ type Resolver {
   junction_ids: Map<Text, JunctionId> = Map(),
   street_ids: Map<Text, StreetId?> = Map(),  // none for a street that has a mistake
   policy: Policy,
-  mistakes: List<Text> = [],
+  drive_on: Side?,
+  messages: List<Text> = [],  // about the mistakes in the records so far
 }
 
-// What's wrong with one record.
-data Mistake { reason: Text }
-
-// A name that's blank, or meters that are out of range. `path` leads to it from its record.
-data BadValue { path: Text, reason: Text }
-
-trait Record {
-  name(self) -> Str
-  bad_values(self) -> List<BadValue>
-}
+// What a list may hold. No two of its records may have the same name.
+trait Record { name(self) -> Str }
 
 Text is Record {
   fn name(self) -> Str { self }
-  fn bad_values(self) -> List<BadValue> { check_name("", self) }
 }
 
 StreetRecord is Record {
   fn name(self) -> Str { @id }
-
-  fn bad_values(self) -> List<BadValue> {
-    check_name(".id", @id)
-      + check_name(".from", @from)
-      + check_name(".to", @to)
-      + check_meters(@meters)
-  }
 }
 
 RestrictionRecord is Record {
   fn name(self) -> Str { @id }
-
-  fn bad_values(self) -> List<BadValue> {
-    var found = check_name(".id", @id)
-    for index, name in @streets { found += check_name(".streets[{index}]", name) }
-    found + check_name(".at", @at)
-  }
 }
 
 PickupRecord is Record {
   fn name(self) -> Str { @id }
-
-  fn bad_values(self) -> List<BadValue> {
-    check_name(".id", @id) + check_name(".street", @street) + check_meters(@meters)
-  }
 }
 
-// A blank name is probably missing data, and would join streets that don't meet.
-fn check_name(path: Str, name: Str) -> List<BadValue> {
-  if name.is_blank() { [BadValue { path, reason: "can't be blank" }] } else { [] }
-}
-
-fn check_meters(meters: Int) -> List<BadValue> {
-  if Meters.of(meters) is not none { return [] }
-  [BadValue { path: ".meters", reason: "must be 0 to {Meters.max_value()}" }]
-}
-
-// Adds each record of one kind, and notes its bad values and the first of its other mistakes.
+// Even a repeated record is added, since a street names its junctions and any may have bad values.
 fn Resolver.add_each<T: Record>(
   edit self,
-  kind: Str,
+  listing: Listing,
   records: [T],
-  add: fn(edit Resolver, T) fails Mistake,
+  add: fn(edit Resolver, edit Check, T),
 ) {
-  list = "{kind.replace(" ", "_")}s"
   var seen = Set<Text>()
   for index, record in records {
-    name = record.name()
-    for bad in record.bad_values() {
-      owner = if name.is_blank() { "" } else { " ({kind} {json.quote(name)})" }
-      @mistakes.push("\"{list}[{index}]{bad.path}\": {bad.reason}{owner}")
-    }
-
-    // Even a repeated record is added, since a street names its junctions.
-    var reason: Text? = none
-    add(edit self, record) catch mistake { reason = mistake.reason }
-    if not name.is_blank() and not seen.add(name) { reason = "it's listed twice" }
-    if reason is some(why) {
-      subject = if name.is_blank() { "\"{list}[{index}]\"" } else { "{kind} {json.quote(name)}" }
-      @mistakes.push("{subject}: {why}")
-    }
+    var check = Check(listing, index, record.name())
+    if check.id is some(id) and not seen.add(id) { check.note(:listed_twice) }
+    add(edit self, edit check, record)
+    check.report(edit @messages)
   }
 }
 
-fn Resolver.add_street(edit self, record: StreetRecord) {
-  from = @add_junction(record.from)
-  to = @add_junction(record.to)
-  if @street_ids.has(record.id) or not record.bad_values().is_empty() {
-    @street_ids[record.id] = none
-    return
+fn Resolver.add_street(edit self, edit check: Check, record: StreetRecord) {
+  start = check.read_name(".from", record.from).map(name => @add_junction(name))
+  end = check.read_name(".to", record.to).map(name => @add_junction(name))
+  length = check.read_meters(record.meters)
+  name = check.id else return
+  if check.has_passed() and (start, end, length) is (some(from), some(to), some(meters)) {
+    @street_ids[name] = StreetId(@city.map.streets.size)
+    @city.map.add_street(Street { name, from, to, meters, is_one_way: record.one_way })
+  } else {
+    @street_ids[name] = none
   }
-
-  @street_ids[record.id] = StreetId(@city.map.streets.size)
-  @city.map.add_street(Street {
-    name: record.id,
-    from,
-    to,
-    meters: Meters(record.meters),
-    is_one_way: record.one_way,
-  })
 }
 
 // The export has no list of junctions. Each one exists because a street names it.
@@ -149,33 +95,54 @@ fn Resolver.add_junction(edit self, name: Str) -> JunctionId {
   id
 }
 
-fn Resolver.close_street(edit self, name: Str) {
-  if @street_named(name) is some(street) { @city.map.close_street(street) }
+// In these three lists a record is just a name, which the check has read as its id.
+
+fn Resolver.close_street(edit self, edit check: Check, _name: Text) {
+  if @street_named(edit check, check.id) is some(street) { @city.map.close_street(street) }
 }
 
-fn Resolver.add_barrier(edit self, name: Str) {
-  if @junction_named(name) is some(junction) { @policy.barriers.add(junction) }
+fn Resolver.add_barrier(edit self, edit check: Check, _name: Text) {
+  if @junction_named(edit check, check.id) is some(junction) { @policy.barriers.add(junction) }
 }
 
-fn Resolver.add_turnaround(edit self, name: Str) {
-  if @junction_named(name) is some(junction) { @policy.turnarounds.add(junction) }
+fn Resolver.add_turnaround(edit self, edit check: Check, _name: Text) {
+  if @junction_named(edit check, check.id) is some(junction) { @policy.turnarounds.add(junction) }
 }
 
-fn Resolver.add_restriction(edit self, record: RestrictionRecord) {
-  if record.streets.size < 2 { fail Mistake { reason: "it needs at least two streets" } }
+// Where one of a restriction's streets meets the next. In a sound export that's one junction, but a
+// mistake can leave it in doubt.
+type Meeting = at_one_of(List<JunctionId>) | anywhere
 
-  // Where the next street has to begin. That's one junction, unless a mistake leaves it in doubt.
-  first_turn = @junction_named(record.at)
-  var junctions: List<JunctionId> = if first_turn is some(at) { [at] } else { [] }
-  var lanes = List<Lane>()
-  for index, name in record.streets {
-    fitting = @lanes_at(junctions, name, is_arriving: index == 0)
-    lanes.extend(fitting)
-    if index > 0 or first_turn is none { junctions = fitting.map(lane => @city.map.end_of(lane)) }
+fn Meeting.may_be_at(self, junction: JunctionId) -> Bool {
+  match self {
+    :at_one_of(junctions) => junctions.has(junction)
+    :anywhere => true
+  }
+}
+
+fn Resolver.add_restriction(edit self, edit check: Check, record: RestrictionRecord) {
+  names =
+    List.filled_by(record.streets.size, i => check.read_name(".streets[{i}]", record.streets[i]))
+  at_name = check.read_name(".at", record.at)
+  if names.size < 2 { return check.note(:too_few_streets) }
+
+  at = @junction_named(edit check, at_name)
+  var meeting: Meeting = if at is some(junction) { :at_one_of([junction]) } else { :anywhere }
+  first = @lanes_at(edit check, meeting, names[0], is_arriving: true)
+
+  // `at` says where the second street begins, even if the first has a mistake. Only without it does
+  // the first street have a say.
+  if at is none { meeting = @meeting_after(first) }
+
+  var lanes: List<Lane> = first else []
+  for name in names[1..] {
+    fitting = @lanes_at(edit check, meeting, name, is_arriving: false)
+    meeting = @meeting_after(fitting)
+    if fitting is some(more) { lanes.extend(more) }
   }
 
   // After a mistake there may not be just one lane for each street, and no rule is needed.
-  if not @mistakes.is_empty() { return }
+  if not check.has_passed() or not @messages.is_empty() { return }
 
   kind: turns.Kind = match record.kind {
     :ban => :ban
@@ -185,42 +152,53 @@ fn Resolver.add_restriction(edit self, record: RestrictionRecord) {
   @city.rules.add(Rule { kind, lanes, restriction: record.id })
 }
 
-// The lanes of a street that arrive at one of these junctions, or that leave one. If none is known,
-// any will do. A lane may be closed, or go the wrong way down a one-way street, since real maps ban
-// such turns too.
-fn Resolver.lanes_at(self, junctions: [JunctionId], name: Str, is_arriving: Bool) -> List<Lane> {
-  id = @street_named(name) else return []
+// The lanes of a street that arrive at a meeting, or that leave it, or none if a mistake keeps them
+// from being known. A lane may be closed, or go the wrong way down a one-way street, since real
+// maps ban such turns too.
+fn Resolver.lanes_at(
+  self,
+  edit check: Check,
+  meeting: Meeting,
+  name: Str?,
+  is_arriving: Bool,
+) -> List<Lane>? {
+  id = try @street_named(edit check, name)
   street = @city.map.streets[id]
   if street.from == street.to and not street.is_one_way {
-    fail Mistake {
-      reason: "{json.quote(name)} is a two-way loop, so split it to say which way is meant",
-    }
+    check.note(:two_way_loop(street.name))
+    return none
   }
 
   (near, far) = if is_arriving { (street.to, street.from) } else { (street.from, street.to) }
   var lanes = List<Lane>()
-  if junctions.is_empty() or junctions.has(near) {
-    lanes.push(Lane { street: id, direction: :forward })
-  }
-
-  if far != near and (junctions.is_empty() or junctions.has(far)) {
+  if meeting.may_be_at(near) { lanes.push(Lane { street: id, direction: :forward }) }
+  if far != near and meeting.may_be_at(far) {
     lanes.push(Lane { street: id, direction: :backward })
   }
 
-  if not lanes.is_empty() { return lanes }
-  names = junctions.map(junction => json.quote(@city.map.junctions[junction].name))
-  fail Mistake { reason: "{json.quote(name)} has no end at {names.join(" or ")}" }
-}
-
-fn Resolver.add_pickup(edit self, record: PickupRecord, drive_on: Side?) {
-  street = @street_named(record.street) else return
-  meters = Meters.of(record.meters) else return
-  length = @city.map.streets[street].meters
-  if meters > length {
-    fail Mistake { reason: "it's {meters} m along a street of {length} m" }
+  if lanes.is_empty() and meeting is :at_one_of(junctions) {
+    check.note(:no_end_at(street.name, junctions.map(it => @city.map.junctions[it].name)))
+    return none
   }
 
-  facing = facing_for(@city.map.streets[street], record.side, drive_on)
+  lanes
+}
+
+// A street whose lanes aren't known may end anywhere.
+fn Resolver.meeting_after(self, lanes: List<Lane>?) -> Meeting {
+  known = lanes else return :anywhere
+  :at_one_of(known.map(lane => @city.map.end_of(lane)))
+}
+
+fn Resolver.add_pickup(edit self, edit check: Check, record: PickupRecord) {
+  name = check.read_name(".street", record.street)
+  along = check.read_meters(record.meters)
+  street = @street_named(edit check, name) else return
+  meters = along else return
+  length = @city.map.streets[street].meters
+  if meters > length { return check.note(:beyond_the_end(meters, length)) }
+
+  facing = facing_for(@city.map.streets[street], record.side, @drive_on)
   @city.pickups.push(Pickup { name: record.id, place: Place { street, meters, facing } })
 }
 
@@ -230,18 +208,18 @@ fn facing_for(street: Street, side: Side?, drive_on: Side?) -> Direction? {
   if side == drive_on { :forward } else { :backward }
 }
 
-// Returns none for a blank name, which has been reported already.
-fn Resolver.junction_named(self, name: Str) -> JunctionId? {
-  if name.is_blank() { return none }
-  id = @junction_ids.get(name)
-    else fail Mistake { reason: "there's no junction {json.quote(name)}" }
-  id
+// Returns none only after a mistake, which is noted here or was when the name was read.
+fn Resolver.junction_named(self, edit check: Check, name: Str?) -> JunctionId? {
+  wanted = try name
+  if @junction_ids.get(wanted) is some(id) { return id }
+  check.note(:no_such_junction(wanted))
+  none
 }
 
-// Returns none for a blank name or a street with a mistake, so that nothing is checked against it.
-fn Resolver.street_named(self, name: Str) -> StreetId? {
-  if name.is_blank() { return none }
-  some(id) = @street_ids.get(name)
-    else fail Mistake { reason: "there's no street {json.quote(name)}" }
-  id
+// The same, and also returns none for a street that has a mistake of its own.
+fn Resolver.street_named(self, edit check: Check, name: Str?) -> StreetId? {
+  wanted = try name
+  if @street_ids.get(wanted) is some(id) { return id }
+  check.note(:no_such_street(wanted))
+  none
 }
