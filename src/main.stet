@@ -4,7 +4,6 @@ import file_details
 import io
 import json
 import system
-import ./city { City }
 import ./conversion
 import ./mistakes { Mistakes }
 import ./output
@@ -13,7 +12,11 @@ import ./resolver
 // Nothing is written until the export and the place for the graph have passed their checks, and
 // there's no other way to write.
 claim before io.save_or_print(_, _) { resolver.parse returned _ }
-claim before io.save_or_print(out, _) { check_out(out) returned _ }
+
+claim before io.save_or_print(out, _) {
+  any check_out(options, _) returned _ { identical(options.out?.path(), out) }
+}
+
 claim never uses files except [files.read, io.save_or_print]
 
 // Converts a street map with turn restrictions into a plain graph of points and one-way links.
@@ -25,50 +28,47 @@ data Options {
 Options is cli.Cli { export as "EXPORT", out as "-o --out FILE" }
 
 type Failure =
+  | unreadable_export(io.Error)
   | bad_export(Mistakes)
-  | unreadable(io.Error)
+  | out_is_export(Text)
+  | out_is_not_graph(Text)
+  | unreadable_out(io.Error)
   | unwritten(io.Error)
-  | same_file(Text)
-  | not_a_graph(Text)
 
-// Prints one line on standard error, with any control characters escaped.
-fn tell(message: Str) { Log.line("plain-roads: {system.unquoted_line(message)}") }
+// Decides whether the graph may be written to --out, and fails if it may not. `source` is what was
+// read as the export. The first of these steps that fits decides.
+fn check_out(options: Options, source: [u8]) {
+  out = options.out else return
+  path = out.path()
 
-// `source` is what was read as the export. Unlike `check_out`, this covers pipes and streams too.
-fn would_overwrite_export(options: Options, source: [u8]) -> Bool {
-  out = options.out else return false
-  if options.export is some(input) and io.is_same_file(input.path(), out.path()) { return true }
-
-  // An export that came through a pipe has no name to compare, so this goes by its bytes.
-  io.stat(out.path()) is some(stat)
-    and stat.kind is :file
-    and stat.size == source.size
-    and io.read(out.path()) == source
-}
-
-fn read_city(options: Options) -> City {
-  source = io.reader_or_stdin(options.export?.path()).read_all() catch e {
-    fail Failure.unreadable(e)
+  // The export itself is kept, even if --out is a pipe or a stream.
+  is_export = is_the_export(path, options.export?.path(), source) catch e {
+    fail Failure.unwritten(e)
   }
 
-  city = resolver.parse(source) catch mistakes { fail Failure.bad_export(mistakes) }
-  is_refused = would_overwrite_export(options, source) catch e { fail Failure.unwritten(e) }
-  if is_refused and options.out is some(out) { fail Failure.same_file(out.text()) }
-  city
-}
+  if is_export { fail Failure.out_is_export(out.text()) }
 
-// Fails if the graph would replace anything but an old graph or an empty file.
-fn check_out(out: Path?) {
-  path = out else return
+  // A new file, an empty one, a device and a pipe have nothing to lose.
   found = io.stat(path) catch e { fail Failure.unwritten(e) }
   stat = found else return
   if stat.kind is not :file or stat.size == 0 { return }
 
+  // Any other file is kept, unless it would only be added to or it's an old graph.
   may_write = (is_standard_stream(path) or begins_as_graph(path)) catch e {
-    fail Failure.unreadable(e)
+    fail Failure.unreadable_out(e)
   }
 
-  if not may_write { fail Failure.not_a_graph(path.display()) }
+  if not may_write { fail Failure.out_is_not_graph(path.display()) }
+}
+
+fn is_the_export(path: Path, export: Path?, source: [u8]) -> Bool {
+  if export is some(named) and io.is_same_file(named, path) { return true }
+
+  // An export that came through a pipe has no name to compare, so this goes by its bytes.
+  io.stat(path) is some(stat)
+    and stat.kind is :file
+    and stat.size == source.size
+    and io.read(path) == source
 }
 
 const standard_streams: List<Text> = [
@@ -101,16 +101,24 @@ fn begins_as_graph(path: Path) -> Bool {
 }
 
 fn run(options: Options) {
-  city = read_city(options)
-  out = options.out?.path()
-  check_out(out)
+  source = io.reader_or_stdin(options.export?.path()).read_all() catch e {
+    fail Failure.unreadable_export(e)
+  }
+
+  city = resolver.parse(source) catch mistakes { fail Failure.bad_export(mistakes) }
+  check_out(options, source)
+  drop(source)  // The conversion needs the memory.
+
   converted = conversion.convert(city)
-  io.save_or_print(out, add => output.write(city, converted, add)) catch e {
+  io.save_or_print(options.out?.path(), add => output.write(city, converted, add)) catch e {
     fail Failure.unwritten(e)
   }
 
   for warning in output.warnings(city, converted) { tell(warning) }
 }
+
+// Prints one line on standard error, with any control characters escaped.
+fn tell(message: Str) { Log.line("plain-roads: {system.unquoted_line(message)}") }
 
 // Explains the failure, and returns its exit code.
 fn report(failure: Failure) -> u8 {
@@ -119,15 +127,15 @@ fn report(failure: Failure) -> u8 {
       for message in mistakes.messages { tell(message) }
       1
     }
-    :unreadable(e) => {
+    :unreadable_export(e) | :unreadable_out(e) => {
       tell("{e}")
       2
     }
-    :same_file(name) => {
+    :out_is_export(name) => {
       tell("--out names the export itself: {json.quote(name)}")
       2
     }
-    :not_a_graph(name) => {
+    :out_is_not_graph(name) => {
       tell("--out names a file that isn't a graph: {json.quote(name)}")
       2
     }

@@ -99,10 +99,11 @@ test "whatever is wrong with a path, the exit code says which file is at fault" 
 }
 
 test "the graph never overwrites its export" with scenarios {
+  name = each("./town.json", "././town.json")
   with_tool(() => {
-    expect run_command("town.json --out ./town.json") == CommandResult {
+    expect run_command("town.json --out {name}") == CommandResult {
       exit_code: 2,
-      stderr: `plain-roads: --out names the export itself: "./town.json"` + "\n",
+      stderr: "plain-roads: --out names the export itself: \"{name}\"\n",
     }
 
     expect read_file("town.json") == town
