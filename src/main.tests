@@ -2,12 +2,21 @@
 import server/scenarios {
   CommandResult, check_all_or_nothing, main_host, read_file, run_command, write_file,
 }
+import ./block { bank, block, hotel, hotel_cafe_and_kiosk, pickup, street }
 import ./document { Document }
+import ./export { Export, PickupRecord }
+import ./output { StrandedRecord }
 import ./random_maps { random_export }
+import ./sketch { restriction }
 
-const town = `{"streets": [{"id": "a", "from": "A", "to": "B", "meters": 5, "one_way": true}]}`
+const one_street =
+  `{"streets": [{"id": "a", "from": "A", "to": "B", "meters": 5, "one_way": true}]}`
 
-const town_graph = `
+// Another export of just the same size.
+const longer_street =
+  `{"streets": [{"id": "a", "from": "A", "to": "B", "meters": 6, "one_way": true}]}`
+
+const one_street_graph = `
   {
     "points": [
       {"id":0,"junction":"A"},
@@ -26,115 +35,113 @@ const town_graph = `
 const old_graph =
   `{ "points": [], "links": [], "pickups": [], "stranded": [], "contradictions": [] }`
 
+// The machine begins with `one_street` in export.json, and `old_graph` in graph.json.
 fn with_tool(scene: fn()) {
-  files = [("town.json", town), ("graph.json", old_graph)]
+  files = [("export.json", one_street), ("graph.json", old_graph)]
   scenarios.run(main, autostart: false, files: files.map(x => (x.0, x.1.bytes)), scene)
+}
+
+// Standard error, once the command has said these things.
+fn told(messages: [Str]) -> Text { messages.map(message => "plain-roads: {message}\n").join("") }
+
+fn failed(exit_code: Int, message: Str) -> CommandResult {
+  CommandResult { exit_code, stderr: told([message]) }
+}
+
+// Just these mistakes are reported, whether the graph was to be printed or saved.
+fn expect_mistakes(source: Str, messages: [Str]) {
+  for command in ["", "--out graph.json"] {
+    expect run_command(command, input: source)
+      == CommandResult { exit_code: 1, stderr: told(messages) }
+  }
+
+  expect read_file("graph.json") == old_graph
 }
 
 test "the export comes from a file or from standard input" with scenarios {
   with_tool(() => {
-    expect run_command("town.json") == CommandResult { stdout: town_graph }
-    expect run_command("", input: town) == run_command("town.json")
+    expect run_command("export.json") == CommandResult { stdout: one_street_graph }
+    expect run_command("", input: one_street) == run_command("export.json")
   })
 }
 
 test "--out saves the graph" with scenarios {
   with_tool(() => {
-    expect run_command("town.json --out graph.json") == CommandResult {}
-    expect read_file("graph.json") == town_graph
+    expect run_command("export.json --out graph.json") == CommandResult {}
+    expect read_file("graph.json") == one_street_graph
   })
 }
 
 test "a mistake in the export exits with 1, and leaves the old graph" with scenarios {
-  with_tool(() => {
-    expect run_command("--out graph.json", input: `{}`)
-      == CommandResult { exit_code: 1, stderr: "plain-roads: \"streets\": is needed\n" }
-    expect read_file("graph.json") == old_graph
-  })
+  with_tool(() => expect_mistakes(`{}`, [`"streets": is needed`]))
 }
 
 test "several mistakes are all listed, and leave the old graph too" with scenarios {
-  with_tool(() => {
-    result = run_command("--out graph.json", input: `{"streets": [], "barriers": ["X", "Y"]}`)
-    expect result.exit_code == 1
-    expect result.stderr.lines() == [
-      `plain-roads: barrier "X": there's no junction "X"`,
-      `plain-roads: barrier "Y": there's no junction "Y"`,
-    ]
-    expect read_file("graph.json") == old_graph
-  })
+  with_tool(() => expect_mistakes(`{"streets": [], "barriers": ["X", "Y"]}`, [
+    `barrier "X": there's no junction "X"`,
+    `barrier "Y": there's no junction "Y"`,
+  ]))
 }
 
 test "a file that can't be read exits with 2, and one that can't be written with 3" with scenarios {
   with_tool(() => {
-    expect run_command("x")
-      == CommandResult { exit_code: 2, stderr: "plain-roads: \"x\": no such file or folder\n" }
-    expect run_command("town.json --out x/graph.json") == CommandResult {
-      exit_code: 3,
-      stderr: "plain-roads: couldn't write the graph: \"x/graph.json\": no such file or folder\n",
-    }
+    expect run_command("x") == failed(2, `"x": no such file or folder`)
+    expect run_command("export.json --out x/graph.json")
+      == failed(3, `couldn't write the graph: "x/graph.json": no such file or folder`)
   })
 }
 
 test "an --out that can't even be looked up exits with 3" with scenarios {
   with_tool(() => {
     main_host().edit_disk(disk => { disk.denied = ["locked"] })
-    expect run_command("town.json --out locked/graph.json") == CommandResult {
-      exit_code: 3,
-      stderr: "plain-roads: couldn't write the graph: \"locked/graph.json\": access is denied\n",
-    }
+    expect run_command("export.json --out locked/graph.json")
+      == failed(3, `couldn't write the graph: "locked/graph.json": access is denied`)
   })
 }
 
 test "whatever is wrong with a path, the exit code says which file is at fault" with scenarios {
   with_tool(() => {
     main_host().edit_disk(disk => { disk.denied = ["locked"] })
-    path = each("missing/x", "locked/x", "town.json/x", ".", "x".repeat(300))
+    path = each("missing/x", "locked/x", "export.json/x", ".", "x".repeat(300))
     expect run_command("{path} --out graph.json").exit_code == 2
     expect run_command("{path} --out {path}").exit_code == 2
-    expect run_command("--out {path}", input: town).exit_code == 3
-    expect run_command("town.json --out {path}").exit_code == 3
+    expect run_command("--out {path}", input: one_street).exit_code == 3
+    expect run_command("export.json --out {path}").exit_code == 3
     expect read_file("graph.json") == old_graph
   })
 }
 
 test "the graph never overwrites its export" with scenarios {
-  name = each("./town.json", "././town.json")
+  (option, name) = (each("--out", "-o"), each("./export.json", "././export.json"))
   with_tool(() => {
-    expect run_command("town.json --out {name}") == CommandResult {
-      exit_code: 2,
-      stderr: "plain-roads: --out names the export itself: \"{name}\"\n",
-    }
-
-    expect read_file("town.json") == town
+    expect run_command("export.json {option} {name}")
+      == failed(2, "--out names the export itself: \"{name}\"")
+    expect read_file("export.json") == one_street
   })
 }
 
 test "the graph doesn't overwrite an export that came by standard input" with scenarios {
   with_tool(() => {
-    expect run_command("--out town.json", input: town) == CommandResult {
-      exit_code: 2,
-      stderr: `plain-roads: --out names the export itself: "town.json"` + "\n",
-    }
-
-    expect read_file("town.json") == town
+    expect run_command("--out export.json", input: one_street)
+      == failed(2, `--out names the export itself: "export.json"`)
+    expect read_file("export.json") == one_street
   })
 }
 
 test "--out replaces no export, and then any graph" (seed: u64) with scenarios {
   other = json.encode(random_export(seed))
   with_tool(() => {
-    for command in ["town.json --out other.json", "--out other.json"] {
-      for kept in [other, json.pretty(other), town.replace("5", "6")] {
+    for command in ["export.json --out other.json", "--out other.json"] {
+      for kept in [other, json.pretty(other), longer_street] {
         write_file("other.json", kept)
-        expect run_command(command, input: town).exit_code == 2
+        expect run_command(command, input: one_street).exit_code == 2
         expect read_file("other.json") == kept
       }
     }
 
     expect run_command("--out graph.json", input: other).exit_code == 0
-    expect run_command("town.json --out graph.json") == CommandResult {}
-    expect read_file("graph.json") == town_graph
+    expect run_command("export.json --out graph.json") == CommandResult {}
+    expect read_file("graph.json") == one_street_graph
   })
 }
 
@@ -161,9 +168,9 @@ test "--out replaces a file just if it's empty or begins as a graph does" (
     and rest.trim_start().starts_with(`"points"`)
   with_tool(() => {
     write_file("graph.json", before)
-    result = run_command("town.json --out graph.json")
+    result = run_command("export.json --out graph.json")
     if before.is_empty() or is_graph {
-      expect result == CommandResult {} and read_file("graph.json") == town_graph
+      expect result == CommandResult {} and read_file("graph.json") == one_street_graph
     } else {
       expect result.exit_code == 2 and result.stderr.contains(`"graph.json"`)
       expect read_file("graph.json") == before
@@ -174,13 +181,12 @@ test "--out replaces a file just if it's empty or begins as a graph does" (
 test "an empty export is a mistake, even if --out is empty too" with scenarios {
   with_tool(() => {
     write_file("graph.json", "")
-    expect run_command("--out graph.json")
-      == CommandResult { exit_code: 1, stderr: "plain-roads: must be JSON, but is empty\n" }
+    expect run_command("--out graph.json") == failed(1, "must be JSON, but is empty")
   })
 }
 
 test "whatever fails, the saved graph is the old one or the new one" with scenarios {
-  with_tool(() => check_all_or_nothing("town.json --out graph.json"))
+  with_tool(() => check_all_or_nothing("export.json --out graph.json"))
 }
 
 test "contradictions are reported, and the graph is still written" with scenarios {
@@ -202,10 +208,8 @@ test "contradictions are reported, and the graph is still written" with scenario
     expect result.stdout.contains(
       `{"at":"X","from":"a","closed":["b"],"restrictions":["go","stop"],"barrier":false,"one_way":false}`
     )
-    expect result.stderr
-      == `plain-roads: the turn at "X" from "a" into "b" is disputed and stays `
-        + `closed: restriction "go", restriction "stop"`
-        + "\n"
+    dispute = `the turn at "X" from "a" into "b" is disputed and stays closed`
+    expect result.stderr == told([dispute + `: restriction "go", restriction "stop"`])
   })
 }
 
@@ -222,7 +226,7 @@ test "stranded pickups are listed and counted" with scenarios {
     `
   with_tool(() => {
     result = run_command("", input: gated)
-    expect result.exit_code == 0 and result.stderr == "plain-roads: 1 pickup of 2 left stranded\n"
+    expect result.exit_code == 0 and result.stderr == told(["1 pickup of 2 left stranded"])
     expect result.stdout.contains(`{"pickup":"q","reason":"no_way_in_or_out"}`)
   })
 }
@@ -232,7 +236,7 @@ const divided_road: [u8] = embed "../examples/divided_road.json"
 test "the README's example" with scenarios {
   with_tool(() => {
     result = run_command("", input: divided_road)
-    expect result.exit_code == 0 and result.stderr == "plain-roads: 1 pickup of 3 left stranded\n"
+    expect result.exit_code == 0 and result.stderr == told(["1 pickup of 3 left stranded"])
     expect result.stdout.contains(`{"pickup":"depot","reason":"no_way_in_or_out"}`)
 
     // The gap can only be followed by Elm Street, so the two are one link.
@@ -241,61 +245,37 @@ test "the README's example" with scenarios {
   })
 }
 
-// A block with a dead end off one corner.
-fn block_with(fields: Str, pickups: Str, more_streets: Str = "") -> Text {
-  streets = `
-    {"id": "main", "from": "A", "to": "B", "meters": 100},
-    {"id": "east", "from": "B", "to": "C", "meters": 60},
-    {"id": "back", "from": "C", "to": "D", "meters": 100},
-    {"id": "west", "from": "D", "to": "A", "meters": 60},
-    {"id": "spur", "from": "B", "to": "E", "meters": 200}
-    `
-  "\{{fields} \"streets\": [{streets}{more_streets}], \"pickups\": [{pickups}]}"
-}
+const no_u_at_c = restriction("no-u-at-C", :ban, "east east", "C")
+const no_u_at_e = restriction("no-u-at-E", :ban, "spur spur", "E")
 
-// The block, with a hotel, a cafe and a kiosk at one spot.
-fn block(fields: Str, more_pickups: Str = "") -> Text {
-  pickups = `
-    {"id": "hotel", "street": "main", "meters": 30, "side": "right"},
-    {"id": "cafe", "street": "main", "meters": 30, "side": "left"},
-    {"id": "kiosk", "street": "main", "meters": 30}
-    `
-  block_with(fields, pickups + more_pickups)
-}
-
-const listed = `"drive_on": "right", "u_turns": "listed",`
-const no_u_at_c = `{"id": "no-u-at-C", "kind": "ban", "streets": ["east", "east"], "at": "C"}`
-const no_u_at_e = `{"id": "no-u-at-E", "kind": "ban", "streets": ["spur", "spur"], "at": "E"}`
-
-fn convert_town(source: Str, stderr: Str = "") -> Document {
-  write_file("town.json", source)
-  expect run_command("town.json --out graph.json") == CommandResult { stderr }
+// Runs the command on an export, expects it to say just these things, and reads the graph back.
+fn graph_for(map: Export, messages: [Str] = []) -> Document {
+  write_file("export.json", json.encode(map))
+  expect run_command("export.json --out graph.json") == CommandResult { stderr: told(messages) }
   json.decode_strict<Document>(read_file("graph.json") else panic("there's no graph"))
 }
 
-// Converts the block, and checks that the kiosk is 0 meters to and from both curbs.
-fn convert_block(source: Str, stderr: Str = "") -> Document {
-  graph = convert_town(source, stderr)
+fn expect_kiosk_at_both_curbs(graph: Document) {
   for curb in ["hotel", "cafe"] {
     expect graph.distance("kiosk", curb) == 0 and graph.distance(curb, "kiosk") == 0
   }
-
-  graph
 }
 
 test "the drive across the street depends on the driving side, and on where cars may turn"
     with scenarios {
-  turnarounds = `"turnarounds": ["A", "C"], "restrictions": [` + "{no_u_at_e}, {no_u_at_c}],"
-  cases: List<(Text, Int, Int)> = [
-    (`"drive_on": "right",`, 140, 500),
-    (`"drive_on": "left", "u_turns": "junctions",`, 500, 140),
+  map = Export { ..block, drive_on: :right, pickups: hotel_cafe_and_kiosk }
+  listed = Export { ..map, u_turns: :listed }
+  cases: List<(Export, Int, Int)> = [
+    (map, 140, 500),
+    (Export { ..map, drive_on: :left }, 500, 140),
     (listed, 540, 900),
-    (listed + turnarounds, 580, 60),
+    (Export { ..listed, turnarounds: ["A", "C"], restrictions: [no_u_at_e, no_u_at_c] }, 580, 60),
   ]
 
   with_tool(
-    () => for (fields, to_cafe, to_hotel) in cases {
-      graph = convert_block(block(fields))
+    () => for (variant, to_cafe, to_hotel) in cases {
+      graph = graph_for(variant)
+      expect_kiosk_at_both_curbs(graph)
       expect graph.distance("hotel", "cafe") == to_cafe
       expect graph.distance("cafe", "hotel") == to_hotel
       expect graph.stranded == []
@@ -304,27 +284,28 @@ test "the drive across the street depends on the driving side, and on where cars
 }
 
 test "with nowhere to turn around, the quieter curb is stranded" with scenarios {
-  bank = `, {"id": "bank", "street": "back", "meters": 50, "side": "right"}`
-  source = block("{listed} \"restrictions\": [{no_u_at_e}],", bank)
+  map = Export {
+    ..block,
+    drive_on: :right,
+    u_turns: :listed,
+    restrictions: [no_u_at_e],
+    pickups: hotel_cafe_and_kiosk + [bank(:right)],
+  }
+
   with_tool(() => {
-    graph = convert_block(source, stderr: "plain-roads: 1 pickup of 4 left stranded\n")
+    graph = graph_for(map, ["1 pickup of 4 left stranded"])
+    expect_kiosk_at_both_curbs(graph)
     expect graph.distance("hotel", "cafe") is none and graph.distance("cafe", "hotel") is none
-    expect graph.stranded == [output.StrandedRecord { pickup: "cafe", reason: :no_way_in_or_out }]
+    expect graph.stranded == [StrandedRecord { pickup: "cafe", reason: :no_way_in_or_out }]
   })
 }
 
 test "a side without `drive_on`, or an unknown turnaround, exits with 1" with scenarios {
+  sided = Export { ..block, pickups: hotel_cafe_and_kiosk }
+  listed = Export { ..sided, drive_on: :right, u_turns: :listed, turnarounds: ["A", "Nowhere"] }
   with_tool(() => {
-    expect run_command("", input: block("")) == CommandResult {
-      exit_code: 1,
-      stderr: `plain-roads: "drive_on": is needed, since a pickup has a "side"` + "\n",
-    }
-
-    expect run_command("", input: block(listed + `"turnarounds": ["A", "Nowhere"],`))
-      == CommandResult {
-        exit_code: 1,
-        stderr: `plain-roads: turnaround "Nowhere": there's no junction "Nowhere"` + "\n",
-      }
+    expect_mistakes(json.encode(sided), [`"drive_on": is needed, since a pickup has a "side"`])
+    expect_mistakes(json.encode(listed), [`turnaround "Nowhere": there's no junction "Nowhere"`])
   })
 }
 
@@ -377,37 +358,35 @@ test "a one-way street serves both curbs" with scenarios {
   })
 }
 
-const hotel_and_bank = `
-  {"id": "hotel", "street": "main", "meters": 30},
-  {"id": "bank", "street": "back", "meters": 50}
-  `
-
-fn at_curbs(hotel_side: Str, bank_side: Str) -> Text {
-  hotel_and_bank
-    .replace("30", `30, "side": ` + json.quote(hotel_side))
-    .replace("50", `50, "side": ` + json.quote(bank_side))
-}
-
 test "cars go around a closed street, and turn around at the dead ends that it leaves"
     with scenarios {
-  no_west = `"closed_streets": ["west"],`
-  no_spur = `"closed_streets": ["spur"], "drive_on": "right",`
-  bans = `
-    "restrictions": [
-      {"id": "no-main-east", "kind": "ban", "streets": ["main", "east"], "at": "B"},
-      {"id": "no-west-main", "kind": "ban", "streets": ["west", "main"], "at": "A"}
-    ],
-    `
-  cases: List<(Text, Int, Int)> = [
-    (block_with(no_west, hotel_and_bank), 180, 180),
-    (block_with(no_west + listed, at_curbs("right", "right")), 180, 340),
-    (block_with(no_west + bans, hotel_and_bank), 580, 180),
-    (block_with(no_spur, at_curbs("right", "left")), 280, 360),
-  ]
+  no_west = Export { ..block, closed_streets: ["west"], pickups: [hotel(), bank()] }
+  listed = Export {
+    ..no_west,
+    drive_on: :right,
+    u_turns: :listed,
+    pickups: [hotel(:right), bank(:right)],
+  }
 
+  banned = Export {
+    ..no_west,
+    restrictions: [
+      restriction("no-main-east", :ban, "main east", "B"),
+      restriction("no-west-main", :ban, "west main", "A"),
+    ],
+  }
+
+  no_spur = Export {
+    ..block,
+    closed_streets: ["spur"],
+    drive_on: :right,
+    pickups: [hotel(:right), bank(:left)],
+  }
+
+  cases = [(no_west, 180, 180), (listed, 180, 340), (banned, 580, 180), (no_spur, 280, 360)]
   with_tool(
-    () => for (source, to_bank, to_hotel) in cases {
-      graph = convert_town(source)
+    () => for (map, to_bank, to_hotel) in cases {
+      graph = graph_for(map)
       expect graph.distance("hotel", "bank") == to_bank
       expect graph.distance("bank", "hotel") == to_hotel
       expect graph.stranded == []
@@ -416,28 +395,28 @@ test "cars go around a closed street, and turn around at the dead ends that it l
 }
 
 test "a pickup at the very end of a closed street is stranded" with scenarios {
-  kiosk = `, {"id": "kiosk", "street": "east", "meters": 0}`
-  source = block_with(`"closed_streets": ["east"],`, hotel_and_bank + kiosk)
+  kiosk = pickup("kiosk", "east", 0)
+  map = Export { ..block, closed_streets: ["east"], pickups: [hotel(), bank(), kiosk] }
   with_tool(() => {
-    graph = convert_town(source, stderr: "plain-roads: 1 pickup of 3 left stranded\n")
+    graph = graph_for(map, ["1 pickup of 3 left stranded"])
     expect graph.distance("hotel", "bank") == 140 and graph.distance("bank", "hotel") == 140
     expect graph.distance("hotel", "kiosk") is none and graph.distance("kiosk", "hotel") is none
-    expect graph.stranded == [output.StrandedRecord { pickup: "kiosk", reason: :no_way_in_or_out }]
+    expect graph.stranded == [StrandedRecord { pickup: "kiosk", reason: :no_way_in_or_out }]
   })
 }
 
-test "a closed street that's unknown or listed twice exits with 1" with scenarios {
-  cases = [
-    (`["west", "Nowhere"]`, `closed street "Nowhere": there's no street "Nowhere"`),
-    (`["spur", "west", "spur"]`, `closed street "spur": it's listed twice`),
-  ]
+// The block with a hotel and a bank, and with these streets closed.
+fn closing(closed_streets: List<Text>) -> Text {
+  json.encode(Export { ..block, closed_streets, pickups: [hotel(), bank()] })
+}
 
-  with_tool(
-    () => for (closed, message) in cases {
-      expect run_command("", input: block_with("\"closed_streets\": {closed},", hotel_and_bank))
-        == CommandResult { exit_code: 1, stderr: "plain-roads: {message}\n" }
-    }
-  )
+test "a closed street that's unknown or listed twice exits with 1" with scenarios {
+  with_tool(() => {
+    expect_mistakes(closing(["west", "Nowhere"]), [
+      `closed street "Nowhere": there's no street "Nowhere"`,
+    ])
+    expect_mistakes(closing(["spur", "west", "spur"]), [`closed street "spur": it's listed twice`])
+  })
 }
 
 const open_ring_graph = `
@@ -462,103 +441,88 @@ const open_ring_graph = `
   `
 
 test "an empty list of closed streets changes nothing" with scenarios {
-  ring = `
-    "streets": [
-      {"id": "up", "from": "A", "to": "B", "meters": 100, "one_way": true},
-      {"id": "down", "from": "B", "to": "A", "meters": 120, "one_way": true}
-    ],
-    "pickups": [{"id": "hotel", "street": "up", "meters": 30}]
-    `
-  with_tool(
-    () => for fields in ["", `"closed_streets": [],`] {
-      expect run_command("", input: "\{{fields} {ring}}")
-        == CommandResult { stdout: open_ring_graph }
+  left_out = `
+    {
+      "streets": [
+        {"id": "up", "from": "A", "to": "B", "meters": 100, "one_way": true},
+        {"id": "down", "from": "B", "to": "A", "meters": 120, "one_way": true}
+      ],
+      "pickups": [{"id": "hotel", "street": "up", "meters": 30}]
     }
-  )
+    `
+  spelled_out = json.encode(export.decode(left_out))
+  expect spelled_out.contains(`"closed_streets":[]`)
+  with_tool(() => {
+    expect run_command("", input: left_out) == CommandResult { stdout: open_ring_graph }
+    expect run_command("", input: spelled_out) == CommandResult { stdout: open_ring_graph }
+  })
 }
 
 test "--out doesn't replace an export that was edited on its way in" with scenarios {
-  original = block_with("", hotel_and_bank)
-  edited = block_with(`"closed_streets": ["west"],`, hotel_and_bank)
+  original = Export { ..block, pickups: [hotel(), bank()] }
+  edited = Export { ..original, closed_streets: ["west"] }
   with_tool(() => {
-    write_file("town.json", original)
-    expect run_command("--out town.json", input: edited) == CommandResult {
-      exit_code: 2,
-      stderr: `plain-roads: --out names a file that isn't a graph: "town.json"` + "\n",
-    }
+    write_file("export.json", json.encode(original))
+    expect run_command("--out export.json", input: json.encode(edited))
+      == failed(2, `--out names a file that isn't a graph: "export.json"`)
+    expect read_file("export.json") == json.encode(original)
 
-    expect read_file("town.json") == original
-
-    expect run_command("town.json --out graph.json") == CommandResult {}
-    expect read_file("graph.json") == run_command("town.json").stdout
+    expect run_command("export.json --out graph.json") == CommandResult {}
+    expect read_file("graph.json") == run_command("export.json").stdout
   })
 }
 
 test "a closure strands the pickups that it cuts off, however many they are" with scenarios {
-  mall = `, {"id": "mall", "from": "E", "to": "F", "meters": 50}`
-  shop = `{"id": "shop", "street": "mall", "meters": 10}`
-  others = `
-    {"id": "cinema", "street": "mall", "meters": 20},
-    {"id": "gym", "street": "mall", "meters": 40}
-    `
-  cases: List<(Text, Text, List<Text>)> = [
-    ("{hotel_and_bank}, {shop}, {others}", "3 pickups of 5", ["shop", "cinema", "gym"]),
-    (shop, "1 pickup of 1", ["shop"]),
+  streets = block.streets + [street("mall", "E", "F", 50)]
+  shop = pickup("shop", "mall", 10)
+  crowd = [hotel(), bank(), shop, pickup("cinema", "mall", 20), pickup("gym", "mall", 40)]
+  cases: List<(List<PickupRecord>, Text, List<Text>)> = [
+    (crowd, "3 pickups of 5", ["shop", "cinema", "gym"]),
+    ([shop], "1 pickup of 1", ["shop"]),
   ]
 
   with_tool(
     () => for (pickups, count, names) in cases {
-      source = block_with(`"closed_streets": ["spur"],`, pickups, mall)
-      expect convert_town(source, stderr: "plain-roads: {count} left stranded\n").stranded
-        == names.map(pickup => output.StrandedRecord { pickup, reason: :no_way_in_or_out })
+      map = Export { streets, closed_streets: ["spur"], pickups }
+      expect graph_for(map, ["{count} left stranded"]).stranded
+        == names.map(name => StrandedRecord { pickup: name, reason: :no_way_in_or_out })
     }
   )
 }
 
 test "a ban that's written backward is named, and has no effect" with scenarios {
-  example = divided_road.utf8() else panic("the example is text")
-  backward = example.replace(
-    `["north-1", "gap", "south-2"], "at": "A"`,
-    `["south-2", "gap", "north-1"], "at": "B"`,
-  )
-  warning = `restriction "no-u-turn" has no effect: it begins the wrong way down "south-2"`
+  backward = restriction("no-u-turn", :ban, "south-2 gap north-1", "B")
+  map = Export { ..export.decode(divided_road), restrictions: [backward] }
   with_tool(() => {
-    graph = convert_town(
-      backward,
-      stderr: "plain-roads: {warning}\nplain-roads: 1 pickup of 3 left stranded\n",
-    )
+    graph = graph_for(map, [
+      `restriction "no-u-turn" has no effect: it begins the wrong way down "south-2"`,
+      "1 pickup of 3 left stranded",
+    ])
     expect graph.distance("hotel", "station") == 125
   })
 }
 
 test "a mandatory turn into a closed street is named, and still binds" with scenarios {
-  fields = `
-    "drive_on": "right",
-    "closed_streets": ["spur"],
-    "restrictions": [
-      {"id": "straight-on", "kind": "mandatory", "streets": ["main", "spur"], "at": "B"}
-    ],
-    `
-  source = block_with(fields, hotel_and_bank.replace("30", `30, "side": "right"`))
-  warning = `restriction "straight-on" still binds, but leads into the closed street "spur"`
+  map = Export {
+    ..block,
+    drive_on: :right,
+    closed_streets: ["spur"],
+    restrictions: [restriction("straight-on", :mandatory, "main spur", "B")],
+    pickups: [hotel(:right), bank()],
+  }
+
   with_tool(() => {
-    graph = convert_town(
-      source,
-      stderr: "plain-roads: {warning}\nplain-roads: 1 pickup of 2 left stranded\n",
-    )
-    expect graph.stranded == [output.StrandedRecord { pickup: "hotel", reason: :no_way_out }]
+    graph = graph_for(map, [
+      `restriction "straight-on" still binds, but leads into the closed street "spur"`,
+      "1 pickup of 2 left stranded",
+    ])
+    expect graph.stranded == [StrandedRecord { pickup: "hotel", reason: :no_way_out }]
     expect graph.contradictions == []
   })
 }
 
-fn expect_mistakes(source: Str, messages: [Str]) {
-  stderr = messages.map(message => "plain-roads: {message}\n").join("")
-  expect run_command("", input: source) == CommandResult { exit_code: 1, stderr }
-}
-
 test "a blank name hides no other mistake" with scenarios {
-  source = block_with(`"closed_streets": ["", "Nowhere", "west", "west"],`, hotel_and_bank)
-  with_tool(() => expect_mistakes(source, [
+  with_tool(() => expect_mistakes(closing(["", "Nowhere", "west", "west"]), [
     `"closed_streets[0]": can't be blank`,
     `closed street "Nowhere": there's no street "Nowhere"`,
     `closed street "west": it's listed twice`,
@@ -566,12 +530,15 @@ test "a blank name hides no other mistake" with scenarios {
 }
 
 test "bad meters hide no other mistake, and a repeated street invents none" with scenarios {
-  second_spur = `, {"id": "spur", "from": "E", "to": "Z", "meters": 40}`
-  source = block_with(`"barriers": ["Z"],`, hotel_and_bank, second_spur)
+  streets = block.streets + [street("spur", "E", "Z", 40)]
+  map = Export { streets, barriers: ["Z"], pickups: [hotel(), bank()] }
+  var worse = copy map
+  worse.streets[0].meters = -5
+
   repeated = `street "spur": it's listed twice`
   with_tool(() => {
-    expect_mistakes(source, [repeated])
-    expect_mistakes(source.replace(`"B", "meters": 100`, `"B", "meters": -5`), [
+    expect_mistakes(json.encode(map), [repeated])
+    expect_mistakes(json.encode(worse), [
       `"streets[0].meters": must be 0 to 4294967295 (street "main")`,
       repeated,
     ])
@@ -614,7 +581,7 @@ test "a barrier is named among the sides of a dispute" with scenarios {
   sides = `restriction "go", restriction "stop", a barrier`
   with_tool(() => {
     expect run_command("", input: barred)
-      == CommandResult { stdout: barred_graph, stderr: "plain-roads: {dispute}: {sides}\n" }
+      == CommandResult { stdout: barred_graph, stderr: told(["{dispute}: {sides}"]) }
   })
 }
 
@@ -677,41 +644,32 @@ test "an export with no streets has an empty graph" with scenarios {
   })
 }
 
-test "--out keeps the export under its short name, and a file of white space" with scenarios {
+test "--out keeps a file of white space" with scenarios {
   with_tool(() => {
     write_file("blank.json", " \n")
-    expect run_command("town.json -o ./town.json") == CommandResult {
-      exit_code: 2,
-      stderr: `plain-roads: --out names the export itself: "./town.json"` + "\n",
-    }
-
-    expect run_command("town.json --out blank.json") == CommandResult {
-      exit_code: 2,
-      stderr: `plain-roads: --out names a file that isn't a graph: "blank.json"` + "\n",
-    }
-
-    expect read_file("town.json") == town and read_file("blank.json") == " \n"
+    expect run_command("export.json --out blank.json")
+      == failed(2, `--out names a file that isn't a graph: "blank.json"`)
+    expect read_file("export.json") == one_street and read_file("blank.json") == " \n"
   })
 }
 
 test "--out makes no folder" with scenarios {
   with_tool(() => {
-    expect run_command("town.json --out missing/graph.json").exit_code == 3
+    expect run_command("export.json --out missing/graph.json")
+      == failed(3, `couldn't write the graph: "missing/graph.json": no such file or folder`)
     expect not main_host().edit_disk(disk => disk.is_folder("missing"))
   })
 }
 
 test "a mistake in the export is reported, and not a bad --out beside it" with scenarios {
+  source = json.encode(Export { ..block, barriers: ["Nowhere"] })
+  out = each("notes.txt", "export.json")
   with_tool(() => {
-    mistaken = town.replace("]}", `], "barriers": ["Nowhere"]}`)
-    write_file("town.json", mistaken)
+    write_file("export.json", source)
     write_file("notes.txt", "Keep this.\n")
-    expect run_command("town.json --out {each("notes.txt", "town.json")}") == CommandResult {
-      exit_code: 1,
-      stderr: `plain-roads: barrier "Nowhere": there's no junction "Nowhere"` + "\n",
-    }
-
-    expect read_file("town.json") == mistaken and read_file("notes.txt") == "Keep this.\n"
+    expect run_command("export.json --out {out}")
+      == failed(1, `barrier "Nowhere": there's no junction "Nowhere"`)
+    expect read_file("export.json") == source and read_file("notes.txt") == "Keep this.\n"
   })
 }
 
@@ -719,7 +677,7 @@ test "--out keeps a file that it can't read" with scenarios {
   // A file of the export's size is read earlier, to compare the two.
   (kept, exit_code, message) = each(
     (old_graph + "\n", 2, `"graph.json": access is denied`),
-    (town.replace("5", "6"), 3, `couldn't write the graph: "graph.json": access is denied`),
+    (longer_street, 3, `couldn't write the graph: "graph.json": access is denied`),
   )
   with_tool(() => {
     write_file("graph.json", kept)
@@ -727,8 +685,7 @@ test "--out keeps a file that it can't read" with scenarios {
       with Fs, Disk, FileInfo, FileControl = edit disk { file_details.chmod("graph.json", 0o200) }
     })
 
-    expect run_command("town.json --out graph.json")
-      == CommandResult { exit_code, stderr: "plain-roads: {message}\n" }
+    expect run_command("export.json --out graph.json") == failed(exit_code, message)
     expect read_file("graph.json") == kept
   })
 }
