@@ -1,6 +1,8 @@
 import ./city { City }
 import ./conversion
+import ./document { document_for }
 import ./sketch { city_of }
+import ./tangled_maps { each_export }
 
 // Each link that covers any road, as its streets and its length.
 fn links(city: City) -> List<Text> {
@@ -33,4 +35,20 @@ test "a ring keeps one point" {
 
 test "a stretch is split at a pickup" {
   expect links(city_of("A>B B>C C>D", pickups: [("BC", 30)])) == ["AB BC 130", "BC CD 170"]
+}
+
+test "a junction with one way in and one way out is left only on a ring or to turn around" (
+  seed: u64,
+) {
+  document = document_for(each_export(seed))
+  for point in document.points.filter(point => point.junction is not none) {
+    ways_in = document.links.filter(link => link.to == point.id)
+    ways_out = document.links.filter(link => link.from == point.id)
+    if ways_in.size == 1 and ways_out.size == 1 {
+      (arriving, leaving) =
+        (ways_in[0].streets[ways_in[0].streets.size - 1], ways_out[0].streets[0])
+      turns_around = arriving.street == leaving.street and arriving.direction != leaving.direction
+      expect turns_around or ways_in == ways_out
+    }
+  }
 }

@@ -3,9 +3,10 @@ import ./document { document_for }
 import ./export { Export, RestrictionRecord }
 import ./model_car { all_cars }
 import ./output { ContradictionRecord }
+import ./random_maps { each_small_export, longest_restriction }
 import ./sketch { city_of, restriction }
 import ./tangled_maps { each_export }
-import ./traffic_law { Leg, is_illegal_anyway, is_u_turn, legs_from, named_next }
+import ./traffic_law { Leg, is_illegal_anyway, is_u_turn, legal_routes, legs_from, named_next }
 
 // The warnings about a crossroads at X, without their quotes.
 fn reported(restrictions: [RestrictionRecord], barriers: Str = "", closed: Str = "") -> List<Text> {
@@ -108,4 +109,26 @@ test "the reports name every side of every dispute, and no bystander" (seed: u64
   expected = disputes.group_by(it => it.from).map((from, here) => report_on(map, from, here))
   expect document_for(map).contradictions.sorted_by(it => (it.at[..], it.from[..]))
     == expected.sorted_by(it => (it.at[..], it.from[..]))
+}
+
+test "a turn is reported if it's required but illegal, with the restrictions that require it" (
+  seed: u64,
+) {
+  map = each_small_export(seed)
+  reports = document_for(map).contradictions
+  var disputed = Set<(Text, Text, Text)>()
+  for route in legal_routes(map, map.streets, longest_restriction - 1) {
+    last = route[route.size - 1]
+    for restriction in map.restrictions.filter(it => it.kind is :mandatory) {
+      for required in named_next(map, restriction, route) {
+        if not is_illegal_anyway(map, route, required) { continue }
+        disputed.add((last.end(), last.street.id, required.street.id))
+        here = reports.filter(it => it.at == last.end() and it.from == last.street.id)
+        expect here.size == 1 and here[0].restrictions.has(restriction.id)
+      }
+    }
+  }
+
+  expect Set.of(reports.flat_map(it => it.closed.map(street => (it.at, it.from, street))))
+    == disputed
 }

@@ -102,3 +102,10 @@ test "the graph has just the road that a car can get to" (seed: u64) {
   expect Set.of(document_for(map).links.flat_map(link => link.streets))
     == Set.of(moves.map(move => move.piece))
 }
+
+test "every point at a junction has a link" (seed: u64) {
+  graph = document_for(each_export(seed))
+  for point in graph.points.filter(point => point.junction is not none) {
+    expect graph.links.any(link => link.from == point.id or link.to == point.id)
+  }
+}

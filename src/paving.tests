@@ -1,7 +1,11 @@
 import graph
+import ./document { document_for }
 import ./export { Export, PickupRecord, Side }
+import ./model_car { cars_leaving }
+import ./output { PointRecord }
 import ./resolver
 import ./sketch { city_of, restriction, sketch }
+import ./tangled_maps { each_export }
 
 // What a route engine finds as the shortest way from one pickup to another.
 fn distance(city: City, from: Size, to: Size) -> Int? {
@@ -95,4 +99,43 @@ test "a mandatory turn into a closed street still binds, so cars come by another
   pickups: List<(Str, u32)> = [("AX", 90), ("XC", 10)]
   expect distance(city_of(streets, pickups: pickups, closed: "XB"), 0, 1) == 20
   expect distance(city_of(streets, must, pickups: pickups, closed: "XB"), 0, 1) == 300
+}
+
+test "a pickup's points are where the export puts it" (seed: u64) {
+  map = each_export(seed)
+  graph = document_for(map)
+  expect graph.pickups.map(stop => stop.id[..]) == map.pickups.map(pickup => pickup.id[..])
+  for index, pickup in map.pickups {
+    for id in [graph.pickups[index].depart, graph.pickups[index].arrive] {
+      expect graph.points[id]
+        == PointRecord { id, street: pickup.street, meters: u32(pickup.meters) }
+    }
+  }
+}
+
+test "pickups at one spot share their points exactly when the same directions serve them" (
+  seed: u64,
+) {
+  map = each_export(seed)
+  stops = document_for(map).pickups
+
+  // A pickup on a closed street keeps the points that it has when the street is open.
+  all_open = Export { ..map, closed_streets: [] }
+  for i, a in map.pickups {
+    for j, b in map.pickups {
+      are_alike = cars_leaving(all_open, a) == cars_leaving(all_open, b)
+      expect (stops[i].depart == stops[j].depart) == are_alike
+      expect (stops[i].arrive == stops[j].arrive) == are_alike
+    }
+  }
+}
+
+test "a side on a one-way street changes nothing" (seed: u64) {
+  map = each_export(seed)
+  var without = copy map
+  for edit pickup in without.pickups {
+    if map.streets.any(it => it.id == pickup.street and it.one_way) { pickup.side = none }
+  }
+
+  expect document_for(map) == document_for(without)
 }

@@ -4,6 +4,7 @@ import ./document { document_for }
 import ./export { Export, PickupRecord, Side, StreetRecord }
 import ./model_car { Car, cars_leaving, networks, reached_from }
 import ./output { StrandedRecord }
+import ./random_maps { each_small_export }
 import ./resolver
 import ./sketch { city_of, restriction, sketch }
 import ./tangled_maps { each_export }
@@ -130,4 +131,35 @@ test "just the pickups outside a town are stranded, if it has most of the road" 
 
   expect document_for(map).stranded
     == outside.pickups.map(it => StrandedRecord { pickup: it.id, reason: :no_way_in_or_out })
+}
+
+test "a car can drive between any two pickups that aren't stranded" (seed: u64) {
+  document = document_for(each_small_export(seed))
+  served = document.pickups.filter(stop => not document.stranded.any(it => it.pickup == stop.id))
+  for from in served {
+    reached = document.reached_from(from.depart)
+    expect served.all(to => reached.has(to.arrive))
+  }
+}
+
+test "no more pickups are stranded than the best of the longest circuits misses" (seed: u64) {
+  map = each_small_export(seed)
+  document = document_for(map)
+  reached = document.points.map(point => document.reached_from(point.id))
+  var circuits = List<(Int, Int)>()
+  for point in document.points.filter(point => reached[point.id].has(point.id)) {
+    is_on_circuit = document.points.map(it => {
+      reached[point.id].has(it.id) and reached[it.id].has(point.id)
+    })
+
+    links = document.links.filter(link => is_on_circuit[link.from])
+    pieces = links.filter(link => is_on_circuit[link.to]).flat_map(link => link.streets)
+    driven = map.streets.filter(street => pieces.any(piece => piece.street == street.id))
+    passed = document.pickups.count(stop => links.any(link => link.to == stop.arrive))
+    circuits.push((driven.sum(street => street.meters), passed))
+  }
+
+  if circuits.max() is some((_, passed)) {
+    expect document.stranded.size <= document.pickups.size - passed
+  }
 }

@@ -1,6 +1,11 @@
 import ./city { City }
 import ./conversion
+import ./document { document_for }
+import ./export { Export }
+import ./model_car { all_cars, drivable_legs }
 import ./sketch { city_of, restriction }
+import ./tangled_maps { each_export }
+import ./traffic_law { Leg, is_u_turn, legal_turns, may_turn_around, named_next }
 
 // The streets on which a car can come to X and turn around there.
 fn turning_at_x(city: City) -> Text {
@@ -69,4 +74,30 @@ test "a mandatory U-turn doesn't open if a closed street keeps every car from fo
   streets = "V>W W>A Z-A A-X B-X"
   expect turning_at_x(city_of(streets, u_turn)) == "AX"
   expect turning_at_x(city_of(streets, u_turn, closed: each("VW", "WA"))) == ""
+}
+
+// The legs after which a restriction makes some car turn around, and it does.
+fn forced_u_turns(map: Export) -> List<Leg> {
+  var forced = List<Leg>()
+  for car in all_cars(map) {
+    turn = legal_turns(map, car.recent).first_where(leg => is_u_turn(car.leg(), leg)) else continue
+    if map.restrictions.any(
+      it => it.kind is :mandatory and named_next(map, it, car.recent).has(turn)
+    ) {
+      forced.push(car.leg())
+    }
+  }
+
+  forced
+}
+
+test "the graph turns around only where cars may, or where some car is really made to" (seed: u64) {
+  map = each_export(seed)
+  forced = forced_u_turns(map)
+  for piece in document_for(map).u_turns() {
+    for leg in drivable_legs(map) {
+      is_piece = leg.street.id == piece.street and leg.is_forward == (piece.direction is :forward)
+      if is_piece and not may_turn_around(map, leg) { expect forced.has(leg) }
+    }
+  }
 }
