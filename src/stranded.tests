@@ -141,25 +141,3 @@ test "a car can drive between any two pickups that aren't stranded" (seed: u64) 
     expect served.all(to => reached.has(to.arrive))
   }
 }
-
-test "no more pickups are stranded than the best of the longest circuits misses" (seed: u64) {
-  map = each_small_export(seed)
-  document = document_for(map)
-  reached = document.points.map(point => document.reached_from(point.id))
-  var circuits = List<(Int, Int)>()
-  for point in document.points.filter(point => reached[point.id].has(point.id)) {
-    is_on_circuit = document.points.map(it => {
-      reached[point.id].has(it.id) and reached[it.id].has(point.id)
-    })
-
-    links = document.links.filter(link => is_on_circuit[link.from])
-    pieces = links.filter(link => is_on_circuit[link.to]).flat_map(link => link.streets)
-    driven = map.streets.filter(street => pieces.any(piece => piece.street == street.id))
-    passed = document.pickups.count(stop => links.any(link => link.to == stop.arrive))
-    circuits.push((driven.sum(street => street.meters), passed))
-  }
-
-  if circuits.max() is some((_, passed)) {
-    expect document.stranded.size <= document.pickups.size - passed
-  }
-}

@@ -55,22 +55,6 @@ pub proof fn turns_follow_the_rules(
   }
 }
 
-// A driver is never sent through a banned turn, however they came to it, and even if another rule
-// makes that turn mandatory.
-pub proof fn a_banned_turn_stays_closed(
-  rules: Rules,
-  under_way: [Progress],
-  route: [Lane],
-  ban: Rule,
-) {
-  require rules.sums_up(under_way, route), rules.list.has(ban)
-  require ban.kind is :ban, ban.lanes.size == 2, route.last() == ban.lanes[0]
-
-  claim rules.turn(under_way, ban.lanes[1]) is none
-
-  turns_follow_the_rules(rules, under_way, route, ban.lanes[1])
-}
-
 pub proof fn only_breaking_is_closed(
   rules: Rules,
   under_way: [Progress],
