@@ -2,8 +2,7 @@
 import ./document { document_for }
 import ./export { Export }
 import ./output { StrandedRecord }
-import ./random_maps { each_small_export }
-import ./tangled_maps { each_export }
+import ./random_maps { each_export, each_small_export }
 import ./traffic_law { is_closed, legs_of }
 
 test "no link covers a closed street or touches a pickup on one, which is stranded" (seed: u64) {

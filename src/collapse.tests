@@ -1,8 +1,8 @@
 import ./city { City }
 import ./conversion
 import ./document { document_for }
+import ./random_maps { each_export }
 import ./sketch { city_of }
-import ./tangled_maps { each_export }
 
 // Each link that covers any road, as its streets and its length.
 fn links(city: City) -> List<Text> {

@@ -3,9 +3,9 @@ import ./document { document_for }
 import ./export { Export, RestrictionRecord }
 import ./model_car { all_cars }
 import ./output { ContradictionRecord }
-import ./random_maps { each_small_export, longest_restriction }
+import ./random_maps { each_export, each_small_export }
 import ./sketch { city_of, restriction }
-import ./tangled_maps { each_export }
+import ./small_maps { longest_small_restriction }
 import ./traffic_law { Leg, is_illegal_anyway, is_u_turn, legal_routes, legs_from, named_next }
 
 // The warnings about a crossroads at X, without their quotes.
@@ -117,7 +117,7 @@ test "a turn is reported if it's required but illegal, with the restrictions tha
   map = each_small_export(seed)
   reports = document_for(map).contradictions
   var disputed = Set<(Text, Text, Text)>()
-  for route in legal_routes(map, map.streets, longest_restriction - 1) {
+  for route in legal_routes(map, map.streets, longest_small_restriction - 1) {
     last = route[route.size - 1]
     for restriction in map.restrictions.filter(it => it.kind is :mandatory) {
       for required in named_next(map, restriction, route) {

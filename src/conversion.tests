@@ -4,11 +4,11 @@ import ./document { Document, Trip, document_for }
 import ./export { Export, PickupRecord }
 import ./model_car { Car, Move, cars_leaving, drivable_legs, move_along }
 import ./output { LinkRecord, PieceRecord, PointRecord }
-import ./random_maps { each_small_export, longest_restriction }
-import ./tangled_maps { each_export }
+import ./random_maps { each_export, each_small_export }
+import ./small_maps { longest_small_restriction }
 import ./traffic_law { Leg, legal_routes, serves }
 
-const most_legs = longest_restriction + 1
+const most_legs = longest_small_restriction + 1
 
 fn legal_trips(map: Export) -> Set<Trip> {
   var trips = Set<Trip>()

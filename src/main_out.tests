@@ -7,7 +7,7 @@ import server/scenarios {
 import ./block { bank, block, hotel }
 import ./export { Export }
 import ./main { failed, old_graph, one_street, one_street_graph, with_tool }
-import ./random_maps { random_export }
+import ./small_maps { small_export }
 
 // Another export of just the same size.
 const longer_street =
@@ -52,7 +52,7 @@ test "--out doesn't replace an export that was edited on its way in" with scenar
 }
 
 test "--out replaces no export, and then any graph" (seed: u64) with scenarios {
-  other = json.encode(random_export(seed))
+  other = json.encode(small_export(seed))
   with_tool(() => {
     for command in ["export.json --out other.json", "--out other.json"] {
       for kept in [other, json.pretty(other), longer_street] {

@@ -2,9 +2,10 @@ import ./city { City }
 import ./document { document_for }
 import ./export { Export }
 import ./model_car { cars_leaving, drivable_legs, move_along, networks, reached_from }
+import ./random_maps { each_export }
 import ./resolver
 import ./sketch { city_of, restriction }
-import ./tangled_maps { each_export, tangled_export }
+import ./tangled_maps { tangled_export }
 
 // Each copy's junction, in alphabetical order.
 fn junctions(city: City) -> Text {

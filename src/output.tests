@@ -1,8 +1,8 @@
 import ./conversion
 import ./export { Export, RestrictionRecord }
 import ./model_car { all_cars }
+import ./random_maps { each_export }
 import ./resolver
-import ./tangled_maps { each_export }
 import ./traffic_law { is_closed, legs_of, named_next }
 
 // What the slow model says about a restriction that can't be driven as it's written.

@@ -3,9 +3,9 @@ import ./document { document_for }
 import ./export { Export, PickupRecord, Side }
 import ./model_car { cars_leaving }
 import ./output { PointRecord }
+import ./random_maps { each_export }
 import ./resolver
 import ./sketch { city_of, restriction, sketch }
-import ./tangled_maps { each_export }
 
 // What a route engine finds as the shortest way from one pickup to another.
 fn distance(city: City, from: Size, to: Size) -> Int? {

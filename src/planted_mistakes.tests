@@ -2,8 +2,8 @@
 import json
 import random { Rng }
 import ./export { Export, PickupRecord, RestrictionRecord, StreetRecord }
+import ./random_maps { each_export }
 import ./resolver
-import ./tangled_maps { each_export }
 
 type Planter { map: Export, rng: Rng, blank: Text, bad_meters: Int, expected: List<Text> = [] }
 

@@ -4,10 +4,9 @@ import ./document { document_for }
 import ./export { Export, PickupRecord, Side, StreetRecord }
 import ./model_car { Car, cars_leaving, networks, reached_from }
 import ./output { StrandedRecord }
-import ./random_maps { each_small_export }
+import ./random_maps { each_export, each_small_export }
 import ./resolver
 import ./sketch { city_of, restriction, sketch }
-import ./tangled_maps { each_export }
 
 fn stranded_in(city: City) -> List<Text> {
   conversion.convert(city).stranded.map(it => "{city.pickups[it.pickup].name} {it.reason.name}")

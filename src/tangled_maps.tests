@@ -2,17 +2,11 @@
 // driven, and many share a stretch with another, so that two approaches to a junction may differ
 // only many streets later. Some maps fall into districts, which compete to be the main network.
 import random { Rng }
-import ./export { Export, PickupRecord, RestrictionRecord, StreetRecord }
-import ./random_maps { each_closure, each_law, random_export }
+import ./draws { pick, random_pickups }
+import ./export { Export, RestrictionRecord, StreetRecord }
 import ./traffic_law { Leg, is_u_turn, legs_from, legs_on }
 
-const longest_restriction = 12
-
-// Runs the test that calls it on a small map, and again on a tangled one.
-pub fn each_export(seed: u64) -> Export {
-  map = if each(true, false) { random_export(seed) } else { tangled_export(seed) }
-  each_closure(each_law(map, seed), seed)
-}
+const longest_tangled_restriction = 12
 
 pub fn tangled_export(seed: u64) -> Export {
   var rng = random.new(seed)
@@ -33,16 +27,10 @@ pub fn tangled_export(seed: u64) -> Export {
     walks.push(walk)
   }
 
-  for n in 0..rng.below(7) {
-    street = pick(edit rng, map.streets)
-    meters = rng.below(street.meters + 1)
-    map.pickups.push(PickupRecord { id: "p{n}", street: street.id, meters })
-  }
-
+  pickup_count = rng.below(7)
+  map.pickups = random_pickups(edit rng, map.streets, pickup_count)
   map
 }
-
-fn pick<T: Copy>(edit rng: Rng, items: [T]) -> T { items[rng.below(items.size)] }
 
 fn random_streets(edit rng: Rng) -> List<StreetRecord> {
   district_count = 1 + rng.below(3)
@@ -71,7 +59,8 @@ fn random_walk(edit rng: Rng, map: Export, earlier: [List<Leg>]) -> List<Leg> {
     walk.extend(rest[..max(rest.size - rng.below(3), 1)])
   }
 
-  size = min(walk.size + rng.below(if walk.is_empty() { 13 } else { 3 }), longest_restriction)
+  most_added = if walk.is_empty() { longest_tangled_restriction } else { 2 }
+  size = min(walk.size + rng.below(most_added + 1), longest_tangled_restriction)
   while walk.size < max(size, 2) { walk.push(next_leg(edit rng, map, walk) else break) }
   walk
 }

@@ -3,8 +3,8 @@ import ./conversion
 import ./document { document_for }
 import ./export { Export }
 import ./model_car { all_cars, drivable_legs }
+import ./random_maps { each_export }
 import ./sketch { city_of, restriction }
-import ./tangled_maps { each_export }
 import ./traffic_law { Leg, is_u_turn, legal_turns, may_turn_around, named_next }
 
 // The streets on which a car can come to X and turn around there.
