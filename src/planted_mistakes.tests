@@ -1,6 +1,7 @@
 // Plants mistakes in a sound export, and expects to be told of just those.
 import json
 import random { Rng }
+import ./draws { rng_for }
 import ./export { Export, PickupRecord, RestrictionRecord, StreetRecord }
 import ./random_maps { each_export }
 import ./resolver
@@ -132,7 +133,7 @@ test "every planted mistake is reported once, and nothing else is" (seed: u64) {
   sound = each_export(seed)
   var planter = Planter {
     map: Export { ..sound, restrictions: [], pickups: [] },
-    rng: random.new(seed +% 2),
+    rng: rng_for(:mistakes, seed),
     blank: each("", " "),
     bad_meters: each(-1, 4_294_967_296),
   }

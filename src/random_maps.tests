@@ -1,6 +1,5 @@
 // The random exports that tests run on. Each is a small or a tangled map, in one of four variants.
-import random
-import ./draws { pick }
+import ./draws { pick, rng_for }
 import ./export { Export, PickupRecord, Side }
 import ./small_maps { small_export }
 import ./tangled_maps { tangled_export }
@@ -21,7 +20,7 @@ fn each_variant(take map: Export, seed: u64) -> Export {
 }
 
 fn add_sides_turnarounds_and_u_turns(edit map: Export, seed: u64) {
-  var rng = random.new(~seed)
+  var rng = rng_for(:sides_and_u_turns, seed)
   if rng.below(3) > 0 { map.u_turns = :listed }
   for _ in 0..rng.below(3) { map.turnarounds.push_unique(pick(edit rng, map.streets).to) }
 
@@ -39,7 +38,7 @@ fn add_sides_turnarounds_and_u_turns(edit map: Export, seed: u64) {
 }
 
 fn close_streets(edit map: Export, seed: u64) {
-  var rng = random.new(seed +% 1)
+  var rng = rng_for(:closures, seed)
   for _ in 0..1 + rng.below(3) {
     map.closed_streets.push_unique(pick(edit rng, map.streets).id)
   }

@@ -1,13 +1,13 @@
 // Small random exports, crowded enough that their rules overlap. They have loops, parallel streets,
 // streets of no length, pickups at the same place and restrictions that can't be driven.
 import random { Rng }
-import ./draws { pick, random_pickups }
+import ./draws { pick, random_pickups, rng_for }
 import ./export { Export, RestrictionRecord, StreetRecord }
 
 pub const longest_small_restriction = 4
 
 pub fn small_export(seed: u64) -> Export {
-  var rng = random.new(seed)
+  var rng = rng_for(:map, seed)
   junction_count = 3 + rng.below(5)
   var map = Export { streets: [] }
   for n in 0..1 + rng.below(7) {

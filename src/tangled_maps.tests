@@ -2,14 +2,14 @@
 // driven, and many share a stretch with another, so that two approaches to a junction may differ
 // only many streets later. Some maps fall into districts, which compete to be the main network.
 import random { Rng }
-import ./draws { pick, random_pickups }
+import ./draws { pick, random_pickups, rng_for }
 import ./export { Export, RestrictionRecord, StreetRecord }
 import ./traffic_law { Leg, is_u_turn, legs_from, legs_on }
 
 const longest_tangled_restriction = 12
 
 pub fn tangled_export(seed: u64) -> Export {
-  var rng = random.new(seed)
+  var rng = rng_for(:map, seed)
   var map = Export { streets: random_streets(edit rng) }
   for _ in 0..rng.below(3) { map.barriers.push_unique(pick(edit rng, map.streets).to) }
 
