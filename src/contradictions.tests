@@ -6,12 +6,13 @@ import ./output { ContradictionRecord }
 import ./random_maps { each_export, each_small_export }
 import ./sketch { city_of, restriction }
 import ./small_maps { longest_small_restriction }
+import ./summary
 import ./traffic_law { Leg, is_illegal_anyway, is_u_turn, legal_routes, legs_from, named_next }
 
-// The warnings about a crossroads at X, without their quotes.
+// What the command says about a crossroads at X, without the quotes.
 fn reported(restrictions: [RestrictionRecord], barriers: Str = "", closed: Str = "") -> List<Text> {
   city = city_of("W-A A-X X-B X-C D>X", restrictions, barriers, closed: closed)
-  output.warnings(city, conversion.convert(city)).map(line => line.replace(`"`, ""))
+  summary.lines(city, conversion.convert(city)).map(line => line.replace(`"`, ""))
 }
 
 fn must(id: Str, streets: Str) -> RestrictionRecord { restriction(id, :mandatory, streets, "X") }

@@ -8,8 +8,14 @@ import ./paving
 import ./roads { Roads }
 import ./routes
 import ./stranded { Stranded }
+import ./suspects { Suspect }
 
-pub data Conversion { roads: Roads, stranded: List<Stranded>, contradictions: List<Contradiction> }
+pub data Conversion {
+  roads: Roads,
+  stranded: List<Stranded>,
+  contradictions: List<Contradiction>,
+  suspects: List<Suspect>,
+}
 
 pub fn convert(city: City) -> Conversion {
   // Every path in the graph is legal, and every legal trip between pickups has one.
@@ -20,5 +26,10 @@ pub fn convert(city: City) -> Conversion {
   layout = merging.simplify(city, explored)
   graph = collapse.collapse(paving.pave(city, layout))
   cut_off = stranded.find(city.map, graph)
-  Conversion { roads: graph, stranded: cut_off, contradictions: disputed }
+  Conversion {
+    roads: graph,
+    stranded: cut_off,
+    contradictions: disputed,
+    suspects: suspects.find(city),
+  }
 }

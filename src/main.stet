@@ -8,6 +8,7 @@ import ./conversion
 import ./mistakes { Mistakes }
 import ./output
 import ./resolver
+import ./summary
 
 // Nothing is written until the export and the place for the graph have passed their checks, and
 // there's no other way to write.
@@ -114,7 +115,7 @@ fn run(options: Options) {
     fail Failure.unwritten(e)
   }
 
-  for warning in output.warnings(city, converted) { tell(warning) }
+  for line in summary.lines(city, converted) { tell(line) }
 }
 
 // Prints one line on standard error, with any control characters escaped.

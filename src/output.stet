@@ -7,8 +7,7 @@ import ./conversion { Conversion }
 import ./roads { Link, Piece, Point, Stop }
 import ./routes
 import ./stranded { Reason, Stranded }
-import ./streets { Direction, Meters, StreetMap }
-import ./turns { Rule }
+import ./streets { Direction, Meters }
 
 // A point is either at a junction, or so many meters along a street.
 pub data PointRecord {
@@ -114,7 +113,7 @@ fn stranded_record(city: City, cut_off: Stranded) -> StrandedRecord {
   StrandedRecord { pickup: city.pickups[cut_off.pickup].name, reason: cut_off.reason }
 }
 
-fn contradiction_record(city: City, contradiction: Contradiction) -> ContradictionRecord {
+pub fn contradiction_record(city: City, contradiction: Contradiction) -> ContradictionRecord {
   map = city.map
   rules = contradiction.rules.keys().sorted().map(index => city.rules.list[index])
   closed = contradiction.closed.keys().sorted_by(lane => Int(lane.street))
@@ -126,41 +125,4 @@ fn contradiction_record(city: City, contradiction: Contradiction) -> Contradicti
     barrier: rules.any(rule => rule.kind is :barrier),
     one_way: closed.any(lane => map.is_wrong_way(lane)),
   }
-}
-
-// What the person who ran the command should know about the result, a line at a time.
-pub fn warnings(city: City, conversion: Conversion) -> List<Text> {
-  var lines = city.rules.list.filter_map(rule => warning_about(city.map, rule))
-  for it in conversion.contradictions { lines.push(describe(contradiction_record(city, it))) }
-  if not conversion.stranded.is_empty() {
-    count = conversion.stranded.size.with_noun("pickup", "pickups")
-    lines.push("{count} of {city.pickups.size.with_commas()} left stranded")
-  }
-
-  lines
-}
-
-// Points out a restriction that probably doesn't do what its author meant.
-fn warning_about(map: StreetMap, rule: Rule) -> Text? {
-  name = try rule.restriction
-  first = rule.lanes[0]
-  (problem, lane) = if map.is_wrong_way(first) {
-    ("has no effect: it begins the wrong way down", first)
-  } else if rule.kind is :mandatory and map.is_drivable(first) {
-    closed = try rule.lanes.first_where(it => map.streets[it.street].is_closed)
-    ("still binds, but leads into the closed street", closed)
-  } else {
-    return none
-  }
-
-  "restriction {json.quote(name)} {problem} {json.quote(map.streets[lane.street].name)}"
-}
-
-fn describe(record: ContradictionRecord) -> Text {
-  var sides = record.restrictions.map(name => "restriction {json.quote(name)}")
-  if record.barrier { sides.push("a barrier") }
-  if record.one_way { sides.push("a one-way street") }
-  closed = record.closed.map(name => json.quote(name)).join(" or ")
-  turn = "at {json.quote(record.at)} from {json.quote(record.from)} into {closed}"
-  "the turn {turn} is disputed and stays closed: {sides.join(", ")}"
 }
