@@ -1,6 +1,7 @@
 // Runs the real main on a simulated machine. These are the tests of its input and its exit codes,
 // and the helpers for the rest, which are in the files named main_*.tests.
 import server/scenarios { CommandResult, main_host, read_file, run_command }
+import ./document { Document }
 
 pub const one_street =
   `{"streets": [{"id": "a", "from": "A", "to": "B", "meters": 5, "one_way": true}]}`
@@ -77,5 +78,13 @@ test "the README's example" with scenarios {
     // The gap can only be followed by Elm Street, so the two are one link.
     through_gap = result.stdout.lines().filter(line => line.contains(`"gap"`))
     expect through_gap.size == 1 and through_gap[0].contains(`"meters":95,`)
+
+    // README.md shows these points and links.
+    graph = json.decode_strict<Document>(result.stdout)
+    expect graph.pickups.map(it => (it.depart, it.arrive)) == [(5, 6), (7, 8), (9, 10)]
+    path = [2, 1, 16, 17, 12, 3].map(id => graph.links[id])
+    expect path.map(link => (link.from, link.to, link.meters))
+      == [(5, 11, 0), (11, 2, 50), (2, 3, 95), (3, 0, 80), (0, 12, 60), (12, 8, 0)]
+    expect graph.distance("hotel", "station") == 285
   })
 }
